@@ -1,0 +1,15 @@
+# Notes
+
+## Open questions
+- **What do the institute's files look like?** SPEC.md gives no format and no sample. A value is taken to be a little-endian 16-bit count of hundredths of a degree, and a mask to be a text map that goes all the way round the globe.
+- **Did any value mean "not measured"?** None is taken to. A marker such as -32768 would be restored unchanged, but scored as a temperature, and many of them could hide the right reading.
+- **Could a file's mask have been lost?** Readings are only ranked against each other. If the true mask or start isn't among those given, and another mask has the same ocean count, only the margin keeps a wrong reading from being restored.
+- **What does the old reader know?** It can't guess, so it's told the mask and order that won. Its agreement shows that the values were placed as it would place them, not that the guess is right.
+
+## Rules that always hold
+1. A mask is considered only when its ocean cell count equals the file's value count.
+2. Every stored value lands unchanged in exactly one ocean cell.
+3. When the best two readings score within my margin, the file is undecided, and I get no grid for it.
+4. The reading that's restored is the smoothest of those that were tried.
+5. Every grid that I get is the one that the old reader gives for the same mask and order.
+6. None of my files is ever changed or removed.
