@@ -1,0 +1,72 @@
+// A coastline mask says which cells of the globe are ocean. Cells are numbered in map order: the
+// rows go from north to south, and each runs east from 0° all the way round.
+
+pub type Mask {
+  pub readonly name: Text,
+  pub readonly width: Size,
+  pub readonly height: Size,
+  pub readonly is_ocean: List<Bool>,
+  running_counts: List<Size>,
+}
+  claim @width > 0 and @is_ocean.size == @width * @height
+  claim are_running_counts(@running_counts, @is_ocean)
+
+pub type InvalidMask = empty | uneven_row(line: Int) | unknown_symbol(line: Int)
+
+pub InvalidMask is Shown {
+  fn text(self) -> LogLine {
+    match self {
+      :empty => "the mask's first line has no cells"
+      :uneven_row(line) => "line {line} isn't as long as the first"
+      :unknown_symbol(line) => "line {line} has something other than # for land and . for ocean"
+    }
+  }
+}
+
+// Reads a map that has a line for each row, with # for land and . for ocean.
+pub fn Mask.parse(name: Str, text: Str) -> Mask {
+  lines = text.lines()
+  if lines.is_empty() or lines[0].is_empty() { fail InvalidMask.empty }
+
+  width = lines[0].size
+  var is_ocean = List<Bool>()
+  for row, line in lines {
+    invariant is_ocean.size == width * row
+
+    if not line.bytes.all(symbol => symbol is '#' | '.') {
+      fail InvalidMask.unknown_symbol(row + 1)
+    }
+
+    if line.size != width { fail InvalidMask.uneven_row(row + 1) }
+    is_ocean.append(line.bytes.map(symbol => symbol == '.'))
+  }
+
+  Mask { name, width, height: lines.size, running_counts: count_along(is_ocean), is_ocean }
+}
+
+pub fn Mask.ocean_count(self) -> Size {
+  claim result == @is_ocean.count(is_ocean => is_ocean)
+
+  @ocean_before(@is_ocean.size)
+}
+
+// Returns how many ocean cells come before this cell in map order.
+pub fn Mask.ocean_before(self, cell: Int) -> Size { @running_counts[cell] }
+
+spec fn are_running_counts(counts: [Size], cells: [Bool]) -> Bool {
+  counts.size == cells.size + 1
+    and every at, count in counts { count == cells[..at].count(is_ocean => is_ocean) }
+}
+
+fn count_along(cells: [Bool]) -> List<Size> {
+  claim are_running_counts(result, cells)
+
+  var counts: List<Size> = [0]
+  for at, is_ocean in cells {
+    invariant are_running_counts(counts, cells[..at])
+
+    counts.push(counts[at] + Int(is_ocean))
+  }
+
+  counts
+}
