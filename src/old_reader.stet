@@ -11,9 +11,10 @@ pub data Layout {
   start: Size = 0,
 }
 
+// What `unpack` leaves in a land cell.
+pub const land: i16 = 0
+
 pub port OldReader {
   pack(layout: Layout, grid: [i16]) readonly -> List<i16> fails glue.LibraryError
-
-  // Returns every cell of the grid, with 0 on land.
   unpack(layout: Layout, values: [i16]) readonly -> List<i16> fails glue.LibraryError
 }

@@ -1,0 +1,43 @@
+// A temperature grid that has its land back.
+import ./masks { Mask }
+import ./old_reader { Layout, OldReader }
+import ./scanning { Order }
+
+// The cells are in map order. Each holds hundredths of a degree, or none on land.
+pub data Grid { width: Size, cells: List<i16?> }
+
+pub fn Grid.restore(mask: Mask, order: Order, stored: [i16]) -> Grid {
+  proved require stored.size == mask.ocean_count()
+
+  // Every stored value lands unchanged in exactly one ocean cell.
+  claim is_permutation(result.cells.filter_map(cell => cell), stored)
+  claim result.cells.map(cell => cell is not none) == mask.is_ocean and result.width == mask.width
+
+  values = order.undo(mask, stored)
+  var cells = List<i16?>(), placed = 0
+  for is_ocean in mask.is_ocean {
+    if is_ocean {
+      cells.push(values[placed])
+      placed += 1
+    } else {
+      cells.push(none)
+    }
+  }
+
+  Grid { width: mask.width, cells }
+}
+
+// Tells the old reader the mask and the order, and returns whether it unpacks the same grid.
+pub fn Grid.matches_old_reader(self, mask: Mask, order: Order, stored: [i16]) -> Bool {
+  OldReader.unpack(old_layout(mask, order), stored) == @cells.map(cell => cell else old_reader.land)
+}
+
+pub fn old_layout(mask: Mask, order: Order) -> Layout {
+  Layout {
+    is_ocean: mask.is_ocean,
+    width: mask.width,
+    is_northward: order.rows is :northward,
+    is_westward: order.direction is :westward,
+    start: order.start,
+  }
+}
