@@ -53,6 +53,18 @@ pub fn Mask.ocean_count(self) -> Size {
 // Returns how many ocean cells come before this cell in map order.
 pub fn Mask.ocean_before(self, cell: Int) -> Size { @running_counts[cell] }
 
+// Going east from this column and round the globe, returns the first that has any ocean in it.
+pub fn Mask.next_ocean_column(self, from: Int) -> Int? {
+  for step in 0..@width {
+    column = (from + step) % @width
+    for row in 0..@height {
+      if @is_ocean[row * @width + column] { return column }
+    }
+  }
+
+  none
+}
+
 spec fn are_running_counts(counts: [Size], cells: [Bool]) -> Bool {
   counts.size == cells.size + 1
     and every at, count in counts { count == cells[..at].count(is_ocean => is_ocean) }

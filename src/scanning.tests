@@ -1,0 +1,36 @@
+fn starts_tried(map: Str, starts: [Longitude], direction: RowDirection = :eastward) -> List<Int> {
+  orders(Mask.parse("m", map), starts)
+    .filter(order => order.rows is :southward and order.direction == direction)
+    .map(order => Int(order.start))
+}
+
+test "each start is tried in four directions" {
+  found = orders(Mask.parse("m", "..."), [])
+  expect found.size == 12
+  expect found.has(Order {
+    rows: each(RowOrder.all),
+    direction: each(RowDirection.all),
+    start: each(0..3),
+  })
+}
+
+test "a longitude means the nearest edge, however it's written" {
+  expect starts_tried("....", [180, -180, 170]) == [2]
+  expect starts_tried("....", [-90, 359, 0, 360, -360]) == [3, 0]
+}
+
+test "a scan from the middle of a cell begins with that cell" {
+  expect starts_tried("....", [45, -45], :eastward) == [0, 3]
+  expect starts_tried("....", [45, -45], :westward) == [1, 0]
+}
+
+test "starts with only land between them are one order" {
+  expect starts_tried(".##.##\n.###.#", []) == [0, 1, 4]
+  expect starts_tried("###", []) == [0]
+}
+
+test "a start's longitude names that start again" {
+  mask = Mask.parse("m", ".......")
+  order = Order { direction: each(RowDirection.all), start: each(0..7) }
+  expect orders(mask, [order.start_longitude(mask)]).has(order)
+}
