@@ -1,3 +1,4 @@
+import math
 import ./worlds { Side, any_mask }
 
 fn score_of(map: Str, values: [i16]) -> Degrees { Joins.of(Mask.parse("m", map)).score(values) }
@@ -8,7 +9,11 @@ expect score_of(".##\n#.#", [100, 3000]) == 0
 
 // East joins west, but the poles don't join.
 expect score_of(".#.", [100, 125]) == 0.25
-expect score_of(".\n.\n.", [0, 100, 200]) == 1
+expect score_of(".#.#\n####\n.#.#", [0, 100, 900, 200]) == 0
+
+// Cooling toward a pole isn't rough, but rows that are out of step are.
+expect score_of(".#.#\n.#.#", [100, 200, 1100, 1200]) == 0
+expect score_of(".#.#\n.#.#", [100, 200, 1200, 1100]) == 1
 
 test "the largest differences add up along a very long row" {
   values =
@@ -22,25 +27,28 @@ test "the score matches one that tries every pair of cells" (
   grid: [i16; 36],
 ) {
   mask = any_mask(width, height)
-  var values = List<i16>(), total = 0, pairs = 0
+  var values = List<i16>(), steps = List<F64>(), steps_down_to = Map<Int, List<F64>>()
   for a in 0..width * height {
     if not mask.is_ocean[a] { continue }
     values.push(grid[a])
     for b in 0..a {
       across = (a % width - b % width).abs()
-      distance = a / width - b / width + min(across, width - across)
-      if mask.is_ocean[b] and distance == 1 {
-        total += (Int(grid[a]) - grid[b]).abs()
-        pairs += 1
+      down = a / width - b / width
+      if not mask.is_ocean[b] or down + min(across, width - across) != 1 { continue }
+      step = (F64(grid[a]) - F64(grid[b])) / 100.0
+      if down == 0 {
+        steps.push(step)
+      } else {
+        steps_down_to.get_or_insert(a / width, []).push(step)
       }
     }
   }
 
-  expected: Degrees? = if pairs == 0 {
-    0
-  } else {
-    Degrees.from_ratio(total, 100 * pairs, :half_even)
-  }
+  for _, row in steps_down_to { steps.append(row.map(step => step - mean(row))) }
+  expected = if steps.is_empty() { 0.0 } else { mean(steps.map(step => step * step)).sqrt() }
 
-  expect Joins.of(mask).score(values) == expected
+  // A score is rounded to the nearest millionth.
+  expect F64(Joins.of(mask).score(values).units).is_near(expected * 1e6, 0.501)
 }
+
+fn mean(numbers: [F64]) -> F64 { math.sum(numbers) / F64(numbers.size) }

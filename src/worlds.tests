@@ -29,3 +29,18 @@ pub fn any_order(mask: Mask) -> Order {
     start: Sim.below(mask.width),
   }
 }
+
+// Two continents on a grid of 24 by 12. Moving the second one leaves the ocean count as it was.
+pub fn continents(name: Str, drift: Int) -> Mask {
+  drawn_mask(name, 24, 12, (row, column) => {
+    (1 <= row <= 8 and 2 <= column <= 2 + row / 2)
+      or (3 <= row <= 10 and 0 <= column - 12 - drift <= row % 4)
+  })
+}
+
+// Temperatures for `continents`, which peak at the equator and at one longitude.
+pub fn climate() -> List<i16> {
+  List.filled_by(24 * 12, cell => {
+    i16(2900 - 200 * (2 * (cell / 24) - 11).abs() - 60 * (cell % 24 - 12).abs())
+  })
+}
