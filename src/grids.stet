@@ -29,7 +29,13 @@ pub fn Grid.restore(mask: Mask, order: Order, stored: [i16]) -> Grid {
 
 // Tells the old reader the mask and the order, and returns whether it unpacks the same grid.
 pub fn Grid.matches_old_reader(self, mask: Mask, order: Order, stored: [i16]) -> Bool {
-  OldReader.unpack(old_layout(mask, order), stored) == @cells.map(cell => cell else old_reader.land)
+  proved require stored.size == mask.ocean_count()
+
+  unpacked = OldReader.unpack(old_layout(mask, order), stored) catch e {
+    panic("the old reader refused a layout that fits: {e.message}")
+  }
+
+  unpacked == @cells.map(cell => cell else old_reader.land)
 }
 
 pub fn old_layout(mask: Mask, order: Order) -> Layout {

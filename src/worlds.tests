@@ -1,6 +1,8 @@
 // Masks and orders for the other tests.
 import sim
+import ./grids
 import ./masks { Mask }
+import ./old_reader { OldReader }
 import ./scanning { Order, RowDirection, RowOrder }
 
 pub type Side = Int where 1 <= it <= 6
@@ -43,4 +45,14 @@ pub fn climate() -> List<i16> {
   List.filled_by(24 * 12, cell => {
     i16(2900 - 200 * (2 * (cell / 24) - 11).abs() - 60 * (cell % 24 - 12).abs())
   })
+}
+
+// Returns the file that the institute would have written.
+pub fn packed_climate(mask: Mask, order: Order) -> List<u8> {
+  var contents = List<u8>()
+  for value in OldReader.pack(grids.old_layout(mask, order), climate()) {
+    contents.put_le16(u16.wrap(value))
+  }
+
+  contents
 }

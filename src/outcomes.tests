@@ -1,0 +1,37 @@
+import ./old_reader { OldReader }
+import ./scanning { Order }
+import ./worlds { climate, continents, packed_climate }
+
+fn search(margin: Margin) -> Search {
+  Search { known: [continents("early", 0)], starts: [], margin }
+}
+
+expect stored_values([0x34, 0x12, 0xff, 0xff, 0x00, 0x80]) == [0x1234, -1, -32_768]
+expect search(0).examine([1, 2, 3]) == :odd_size
+expect search(0).examine([]) == :no_mask_fits(0)
+
+test "a file is restored until the margin reaches its lead" {
+  mask = continents("early", 0)
+  contents = packed_climate(mask, Order { rows: :northward, start: 12 })
+  :restored(two, grid) = search(0).examine(contents) else panic("it wasn't restored")
+  for at, value in climate() {
+    expect grid.cells[at] == if mask.is_ocean[at] { some(value) } else { none }
+  }
+
+  expect search(two.gap() - 0.000001).examine(contents) == :restored(two, grid)
+  expect search(two.gap()).examine(contents) == :too_close(two)
+}
+
+test "a grid is withheld if the old reader's differs in even one cell" {
+  mask = continents("early", 0)
+  layout = grids.old_layout(mask, Order {})
+  var altered = OldReader.unpack(layout, OldReader.pack(layout, climate()))
+  altered[each(0, altered.size - 1)] += 1
+  OldReader.unpack.answer_next(altered)
+  expect search(0).examine(packed_climate(mask, Order {})) is :old_reader_differs(_)
+}
+
+test "a mask with no neighboring ocean cells is never chosen" {
+  known = ["..##\n.###", ".#.#\n#.##"].map(map => Mask.parse("m", map))
+  expect Search { known, starts: [], margin: 0 }.examine([1, 0, 2, 0, 9, 0]) is :too_close(_)
+}
