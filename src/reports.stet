@@ -1,0 +1,88 @@
+// Writes grids and outcomes as text.
+import csv
+import ./grids { Grid }
+import ./masks { Mask }
+import ./outcomes { Outcome }
+import ./readings { BestTwo, Reading }
+
+type Temperature = Decimal(2)
+
+// The lists of all the files so far, and of those that have no grid.
+pub type Report { all: csv.Writer, undecided: csv.Writer }
+
+const reading_columns: List<Text> = ["mask", "rows", "direction", "start", "score"]
+
+pub fn Report.new() -> Report {
+  var all = csv.Writer.for_programs(',', line_ending: :lf)
+  var undecided = csv.Writer.for_programs(',', line_ending: :lf)
+  first_columns: List<Text> = ["file", "status", "old_reader"]
+  all.write_row(first_columns + reading_columns + reading_columns.map(name => "runner_up_{name}"))
+  undecided.write_row(["file", "reason"])
+  Report { all, undecided }
+}
+
+pub fn Report.add(edit self, name: Str, outcome: Outcome, known: [Mask]) {
+  (old_reader, two): (Str, BestTwo?) = match outcome {
+    :restored(two, _) => ("same", two)
+    :old_reader_differs(two) => ("differs", two)
+    :too_close(two) => ("", two)
+    :no_mask_fits(_) | :odd_size | :unreadable(_) => ("", none)
+  }
+
+  first_cells: List<Text> = [name, status(outcome), old_reader]
+  @all.write_row(
+    first_cells + reading_cells(two?.best, known) + reading_cells(two?.runner_up, known)
+  )
+  if outcome is not :restored(_, _) { @undecided.write_row([name, explain(outcome, known)]) }
+}
+
+// Returns the two lists as CSV: all the files, and the undecided ones.
+pub fn Report.finish(take self) -> (Text, Text) { (@all.take_text(), @undecided.take_text()) }
+
+pub fn status(outcome: Outcome) -> Str {
+  if outcome is :restored(_, _) { "restored" } else { "undecided" }
+}
+
+pub fn explain(outcome: Outcome, known: [Mask]) -> Text {
+  match outcome {
+    :restored(two, _) => "{describe(two.best, known)} leads by {two.gap()}"
+    :too_close(two) =>
+      "{describe(two.best, known)} is only {two.gap()} ahead of {describe(two.runner_up, known)}"
+    :no_mask_fits(count) => "no mask has exactly {count.with_noun("ocean cell", "ocean cells")}"
+    :odd_size => "the file ends in the middle of a value"
+    :old_reader_differs(two) => "the old reader gives another grid for {describe(two.best, known)}"
+    :unreadable(reason) => reason
+  }
+}
+
+// Returns a line for each row, in degrees, with NaN on land.
+pub fn grid_csv(grid: Grid) -> Text {
+  var text = ""
+  for row in grid.cells.chunks(grid.width) {
+    for column, cell in row {
+      if column > 0 { text.push(',') }
+      if cell is some(value) { text.add("{Temperature.units(value)}") } else { text.add("NaN") }
+    }
+
+    text.push('\n')
+  }
+
+  text
+}
+
+fn describe(reading: Reading, known: [Mask]) -> Text {
+  mask = known[reading.mask]
+  order = reading.order
+  "{mask.name} ({order.rows}, {order.direction} from {start_text(reading, mask)}E)"
+}
+
+fn reading_cells(found: Reading?, known: [Mask]) -> List<Text> {
+  reading = found else return List.filled(reading_columns.size, "")
+  mask = known[reading.mask]
+  order = reading.order
+  [mask.name, order.rows.name, order.direction.name, start_text(reading, mask), "{reading.score}"]
+}
+
+fn start_text(reading: Reading, mask: Mask) -> Text {
+  reading.order.start_longitude(mask).text().without_trailing_zeros()
+}

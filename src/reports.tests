@@ -1,0 +1,45 @@
+import ./scanning { Order }
+
+expect grid_csv(Grid { width: 2, cells: [2850, none, -5, 0] }) == "28.50,NaN\n-0.05,0.00\n"
+
+test "every value that a file can hold reads back from its text" {
+  cells = List.filled_by(65_536, at => some(i16(at - 32_768)))
+  lines = grid_csv(Grid { width: 1, cells }).lines().map(line => Text(line))
+  expect lines.size == cells.size
+  for at, line in lines { expect line.to_float() == F64(at - 32_768) / 100.0 }
+}
+
+test "each file is reported, and listed as undecided unless it has a grid" {
+  known = [Mask.parse("old", "...."), Mask.parse("new", ".".repeat(16))]
+  two = BestTwo {
+    best: Reading { mask: 1, order: Order { start: 1 }, score: 0.5 },
+    runner_up: Reading {
+      mask: 0,
+      order: Order { rows: :northward, direction: :westward, start: 2 },
+      score: 0.75,
+    },
+  }
+
+  var report = Report.new()
+  report.add("a", :restored(two, Grid { width: 1, cells: [] }), known)
+  report.add("b", :too_close(two), known)
+  report.add("c", :old_reader_differs(two), known)
+  report.add("d,e", :no_mask_fits(7), known)
+  report.add("f", :odd_size, known)
+  (all, undecided) = report.finish()
+  expect all.lines()[1..] == [
+    "a,restored,same,new,southward,eastward,22.5,0.500000,old,northward,westward,180,0.750000",
+    "b,undecided,,new,southward,eastward,22.5,0.500000,old,northward,westward,180,0.750000",
+    "c,undecided,differs,new,southward,eastward,22.5,0.500000,old,northward,westward,180,0.750000",
+    `"d,e",undecided,,,,,,,,,,,`,
+    "f,undecided,,,,,,,,,,,",
+  ]
+
+  expect undecided.lines() == [
+    "file,reason",
+    `b,"new (southward, eastward from 22.5E) is only 0.250000 ahead of old (northward, westward from 180E)"`,
+    `c,"the old reader gives another grid for new (southward, eastward from 22.5E)"`,
+    `"d,e",no mask has exactly 7 ocean cells`,
+    "f,the file ends in the middle of a value",
+  ]
+}
