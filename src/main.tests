@@ -1,0 +1,101 @@
+// These tests run the real main on a simulated machine.
+import server/scenarios { CommandResult, check_concurrent, read_file, run_command, write_file }
+
+// The file "sea" is this grid, scanned northward, with each row going west from 180°.
+const sea_grid =
+  "1.00,2.00,3.00,NaN,NaN,-1.00\n11.00,12.00,13.00,12.50,NaN,9.00\nNaN,22.00,23.00,22.50,NaN,NaN\n"
+
+const sea_values: List<i16> = [2300, 2200, 2250, 1300, 1200, 1100, 900, 1250, 300, 200, 100, -100]
+const usual = "--masks masks --margin 0 --out out"
+
+fn with_archive(scene: fn()) {
+  var sea = List<u8>()
+  for value in sea_values { sea.put_le16(u16.wrap(value)) }
+  flat = List.filled(sea.size, u8(1))
+  scenarios.run(
+    main,
+    autostart: false,
+    files: [
+      ("masks/1971", "...##.\n....#.\n#...##\n"),
+      ("masks/1985", "...\n"),
+      ("masks/.hidden", "not a mask"),
+      ("in/sea", sea),
+      ("in/flat", flat),
+      ("in/cut", sea[..4]),
+    ],
+    scene,
+  )
+}
+
+fn refusal(message: Str) -> CommandResult {
+  CommandResult { exit_code: 2, stderr: "coastline: {message}\n" }
+}
+
+test "a file is restored, and its mask and order are reported" with scenarios {
+  with_archive(() => {
+    ran = run_command("{usual} in/sea")
+    expect ran.exit_code == 0 and ran.stderr == ""
+    expect ran.stdout.starts_with("sea: restored: 1971 (northward, westward from 180E) leads by ")
+    expect read_file("out/grids/sea.csv") == sea_grid
+    expect read_file("out/undecided.csv") == "file,reason\n"
+    expect read_file("out/report.csv") is some(report)
+      and report.contains("\nsea,restored,same,1971,northward,westward,180,0.918559,")
+  })
+}
+
+test "undecided files are listed and get no grid, and the rest are restored" with scenarios {
+  with_archive(() => {
+    expect run_command("{usual} --start -180 in/flat in/cut in/sea").exit_code == 1
+    expect read_file("out/undecided.csv") == """
+      file,reason
+      flat,"1971 (southward, eastward from 180E) is only 0.000000 ahead of 1971 (northward, eastward from 180E)"
+      cut,no mask has exactly 2 ocean cells
+
+      """
+    expect read_file("out/grids/flat.csv") is none and read_file("out/grids/cut.csv") is none
+    expect read_file("out/grids/sea.csv") == sea_grid
+  })
+}
+
+test "a wide margin leaves a file undecided" with scenarios {
+  with_archive(() => {
+    expect run_command("--masks masks --margin 5 --out out in/sea").exit_code == 1
+    expect read_file("out/grids/sea.csv") is none
+  })
+}
+
+test "a file that can't be read is listed, and doesn't stop the others" with scenarios {
+  with_archive(() => {
+    expect run_command("{usual} in/lost in/sea").exit_code == 2
+    expect read_file("out/undecided.csv") == "file,reason\nlost,in/lost: no such file or folder\n"
+    expect read_file("out/grids/sea.csv") == sea_grid
+  })
+}
+
+test "a run that can't be done properly writes nothing" with scenarios {
+  with_archive(() => {
+    expect run_command("{usual} in/sea other/sea") == refusal("two of the files are named sea")
+    expect run_command("--masks masks --margin 0 --out in in/sea") == refusal("in isn't empty")
+    expect run_command("--masks masks --margin -1 --out out in/sea").exit_code == 2
+    expect run_command("{usual} --start 361 in/sea").exit_code == 2
+    write_file("bare/.hidden", "")
+    expect run_command("--masks bare --margin 0 --out out in/sea")
+      == refusal("the --masks folder has no masks")
+    write_file("masks/torn", "...\n..")
+    expect run_command("{usual} in/sea") == refusal("mask torn: line 2 isn't as long as the first")
+    expect read_file("out/report.csv") is none and read_file("in/report.csv") is none
+  })
+}
+
+test "a full disk is reported, and leaves no report" with scenarios {
+  with_archive(() => {
+    scenarios.set_disk_fault(:full)
+    ran = run_command("{usual} in/sea")
+    expect ran.exit_code == 2 and ran.stdout == "" and ran.stderr.starts_with("coastline: ")
+    expect read_file("out/report.csv") is none
+  })
+}
+
+test "two runs never mix their results in one folder" with scenarios {
+  with_archive(() => check_concurrent("{usual} in/sea", "{usual} in/flat"))
+}
