@@ -15,7 +15,11 @@ pub fn Grid.restore(mask: Mask, order: Order, stored: [i16]) -> Grid {
 
   values = order.undo(mask, stored)
   var cells = List<i16?>(), placed = 0
-  for is_ocean in mask.is_ocean {
+  for at, is_ocean in mask.is_ocean {
+    invariant placed == mask.is_ocean[..at].count(cell => cell)
+    invariant placed <= values.size and cells.filter_map(cell => cell) == values[..placed]
+    invariant cells.map(cell => cell is not none) == mask.is_ocean[..at]
+
     if is_ocean {
       cells.push(values[placed])
       placed += 1

@@ -28,6 +28,13 @@ fn Search.examine_values(self, stored: [i16]) -> Outcome {
       and two.runner_up.score - two.best.score > @margin
   }
 
+  // It's the smoothest of all the readings, and no other is within the margin of it.
+  claim if result is :restored(two, _) {
+    any readings.try_all(_, _, _) returned tried {
+      tried.has(two.best) and tried.count(reading => reading.score <= two.best.score + @margin) == 1
+    }
+  }
+
   claim if result is :restored(_, _) { Grid.matches_old_reader returned true }
 
   match readings.decide(readings.try_all(@known, @starts, stored), @margin) {

@@ -68,6 +68,10 @@ pub fn Order.undo(self, mask: Mask, stored: [i16]) -> List<i16> {
   var values = List<i16>()
   values.reserve(stored.size)
   for row in 0..mask.height {
+    invariant values.size == mask.ocean_before(row * mask.width) and values.size <= stored.size
+    invariant if @rows is :southward { is_permutation(values, stored[..values.size]) }
+    invariant if @rows is :northward { is_permutation(values, stored[stored.size - values.size..]) }
+
     first = mask.ocean_before(row * mask.width)
     end = mask.ocean_before((row + 1) * mask.width)
     stored_row = match @rows {
