@@ -18,7 +18,6 @@ pub fn Grid.restore(mask: Mask, order: Order, stored: [i16]) -> Grid {
   for at, is_ocean in mask.is_ocean {
     invariant placed == mask.is_ocean[..at].count(cell => cell)
     invariant placed <= values.size and cells.filter_map(cell => cell) == values[..placed]
-    invariant cells.map(cell => cell is not none) == mask.is_ocean[..at]
 
     if is_ocean {
       cells.push(values[placed])

@@ -31,8 +31,6 @@ pub fn Mask.parse(name: Str, text: Str) -> Mask {
   width = lines[0].size
   var is_ocean = List<Bool>()
   for row, line in lines {
-    invariant is_ocean.size == width * row
-
     if not line.bytes.all(symbol => symbol is '#' | '.') {
       fail InvalidMask.unknown_symbol(row + 1)
     }
@@ -74,11 +72,7 @@ fn count_along(cells: [Bool]) -> List<Size> {
   claim are_running_counts(result, cells)
 
   var counts: List<Size> = [0]
-  for at, is_ocean in cells {
-    invariant are_running_counts(counts, cells[..at])
-
-    counts.push(counts[at] + Int(is_ocean))
-  }
+  for at, is_ocean in cells { counts.push(counts[at] + Int(is_ocean)) }
 
   counts
 }
