@@ -116,6 +116,6 @@ fn check_names(files: [cli.File]) {
 
 fn base_name(file: cli.File) -> Text {
   setting = file.setting()
-  (before, after) = setting.path_text().cut_last('/')
+  (before, after) = setting.path_text().trim_suffix("/").cut_last('/')
   after else before
 }

@@ -72,6 +72,13 @@ test "a file that can't be read is listed, and doesn't stop the others" with sce
   })
 }
 
+test "a folder that's given as a file is reported by its name" with scenarios {
+  with_archive(() => {
+    expect run_command("{usual} in/")
+      == CommandResult { exit_code: 2, stdout: "in: undecided: in/: it's a folder\n" }
+  })
+}
+
 test "a run that can't be done properly writes nothing" with scenarios {
   with_archive(() => {
     expect run_command("{usual} in/sea other/sea") == refusal("two of the files are named sea")
