@@ -13,3 +13,14 @@
 4. The reading that's restored is the smoothest of those that were tried.
 5. Every grid that I get is the one that the old reader gives for the same mask and order.
 6. None of my files is ever changed or removed.
+
+## Other rules
+- A gap of exactly the margin counts as within it, so a tie is undecided even with a margin of 0. The gap is between the scores as they're reported.
+- A start is the edge between two columns. `--start` takes -360 to 360 and means each mask's nearest edge. From the very middle of a cell, the scan begins with that cell.
+- Starts that have only land between them, from pole to pole, are one reading, and the first that's tried is reported.
+- Two copies of one mask are two masks, so their files tie and are undecided.
+- A mask with no neighboring ocean cells scores 0 however it's read, so any file that fits it is undecided.
+- Everything in the masks folder is a mask, unless its name starts with a dot. One that can't be read stops the run before anything is written.
+- Two input files with the same name, even in different folders, stop the run in the same way.
+- An input that can't be read, or that has an odd number of bytes, is listed as undecided, and the run goes on.
+- A second run into the same output folder waits for the first, and is then refused.
