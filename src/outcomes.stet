@@ -35,6 +35,12 @@ fn Search.examine_values(self, stored: [i16]) -> Outcome {
     }
   }
 
+  claim if result is :too_close(two) {
+    any readings.try_all(_, _, _) returned tried {
+      two.lead(tried) and two.runner_up.score - two.best.score <= @margin
+    }
+  }
+
   claim if result is :restored(_, _) { Grid.matches_old_reader returned true }
 
   match readings.decide(readings.try_all(@known, @starts, stored), @margin) {

@@ -55,7 +55,7 @@ pub fn decide(tried: [Reading], margin: Margin) -> Verdict {
 pub fn BestTwo.gap(self) -> Degrees { @runner_up.score - @best.score }
 
 // Both were tried, nothing beats the best, and the runner-up has the second lowest score.
-spec fn BestTwo.lead(self, tried: [Reading]) -> Bool {
+pub spec fn BestTwo.lead(self, tried: [Reading]) -> Bool {
   tried.has(@best)
     and tried.has(@runner_up)
     and every reading in tried { reading.score >= @best.score }
