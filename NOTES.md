@@ -3,7 +3,7 @@
 ## Open questions
 - **What do the institute's files look like?** SPEC.md gives no format and no sample. A value is taken to be a little-endian 16-bit count of hundredths of a degree, and a mask to be a text map that goes all the way round the globe.
 - **Did any value mean "not measured"?** None is taken to. A marker such as -32768 would be restored unchanged, but scored as a temperature, and many of them could hide the right reading.
-- **Could a file's mask have been lost?** Readings are only ranked against each other. If the true mask or start isn't among those given, and another mask has the same ocean count, only the margin keeps a wrong reading from being restored.
+- **Could a file's mask have been lost?** Readings are only ranked against each other. If the true mask is missing and another has the same ocean count, or `--start` leaves out the true start, a wrong reading can win clearly and be restored. SPEC.md sets no score that's too rough to accept.
 - **What does the old reader know?** It can't guess, so it's told the mask and order that won. Its agreement shows that the values were placed as it would place them, not that the guess is right.
 
 ## Rules that always hold

@@ -30,7 +30,7 @@ The exit code is 0 if every file was restored, and 1 if some are undecided. It's
 ## The score and the margin
 A score is the root mean square of the temperature steps between ocean cells that share an edge, in degrees, to six places. Lower is smoother. The mean step between two rows is taken off their north-south steps first, since the cooling toward the poles would drown the signs of a wrong reading.
 
-The smoothest reading is a best guess. With coarse or noisy grids, or masks that differ in only a few cells, a wrong one can lead narrowly, and the margin is what keeps it out. Leads tend to be thousandths or hundredths of a degree, so choose a margin by running a few files whose history you know.
+The smoothest reading is a best guess. With coarse or noisy grids, or masks that differ in only a few cells, a wrong one can lead narrowly, and the margin is what keeps it out. Leads tend to be thousandths or hundredths of a degree, so choose a margin by running a few files whose history you know. No margin helps if the true mask or start isn't among those you give, since a near miss can then win clearly.
 
 ## What's proved
 - A mask is considered only when its ocean cell count equals the file's value count.
