@@ -1,16 +1,28 @@
 // These tests run the real main on a simulated machine.
+import glue
 import server/scenarios { CommandResult, check_concurrent, read_file, run_command, write_file }
+import ./old_reader { Layout, OldReader }
 
 // The file "sea" is this grid, scanned northward, with each row going west from 180°.
 const sea_grid =
   "1.00,2.00,3.00,NaN,NaN,-1.00\n11.00,12.00,13.00,12.50,NaN,9.00\nNaN,22.00,23.00,22.50,NaN,NaN\n"
 
 const sea_values: List<i16> = [2300, 2200, 2250, 1300, 1200, 1100, 900, 1250, 300, 200, 100, -100]
+const sea_readings = "1971,northward,westward,180,0.918559,1971,northward,eastward,240,1.373105"
+
+const report_header = "file,status,old_reader,mask,rows,direction,start,score,"
+  + "runner_up_mask,runner_up_rows,runner_up_direction,runner_up_start,runner_up_score"
+
 const usual = "--masks masks --margin 0 --out out"
 
+fn file_of(values: [i16]) -> List<u8> {
+  var contents = List<u8>()
+  for value in values { contents.put_le16(u16.wrap(value)) }
+  contents
+}
+
 fn with_archive(scene: fn()) {
-  var sea = List<u8>()
-  for value in sea_values { sea.put_le16(u16.wrap(value)) }
+  sea = file_of(sea_values)
   flat = List.filled(sea.size, u8(1))
   scenarios.run(
     main,
@@ -38,8 +50,7 @@ test "a file is restored, and its mask and order are reported" with scenarios {
     expect ran.stdout.starts_with("sea: restored: 1971 (northward, westward from 180E) leads by ")
     expect read_file("out/grids/sea.csv") == sea_grid
     expect read_file("out/undecided.csv") == "file,reason\n"
-    expect read_file("out/report.csv") is some(report)
-      and report.contains("\nsea,restored,same,1971,northward,westward,180,0.918559,")
+    expect read_file("out/report.csv") == "{report_header}\nsea,restored,same,{sea_readings}\n"
   })
 }
 
@@ -61,6 +72,36 @@ test "a wide margin leaves a file undecided" with scenarios {
   with_archive(() => {
     expect run_command("--masks masks --margin 5 --out out in/sea").exit_code == 1
     expect read_file("out/grids/sea.csv") is none
+  })
+}
+
+// Unpacks as the C code does, but gets the first cell of a northward file wrong.
+type FaultyReader {}
+
+FaultyReader is OldReader {
+  forward pack
+
+  fn unpack(self, layout: Layout, values: [i16]) -> List<i16> fails glue.LibraryError {
+    var grid = OldReader.unpack(layout, values)
+    if layout.is_northward { grid[0] += 1 }
+    grid
+  }
+}
+
+test "a grid that differs from the old reader's isn't written, and the others are"
+    with scenarios, OldReader = FaultyReader {} {
+  with_archive(() => {
+    write_file("in/south", file_of([
+      100, 200, 300, -100, 1100, 1200, 1300, 1250, 900, 2200, 2300, 2250,
+    ]))
+    reason = "the old reader gives another grid for 1971 (northward, westward from 180E)"
+    ran = run_command("{usual} in/sea in/south in/cut")
+    expect ran.exit_code == 2 and ran.stdout.starts_with("sea: undecided: {reason}\n")
+    expect read_file("out/grids/sea.csv") is none and read_file("out/grids/south.csv") == sea_grid
+    expect read_file("out/undecided.csv")
+      == "file,reason\nsea,\"{reason}\"\ncut,no mask has exactly 2 ocean cells\n"
+    expect read_file("out/report.csv") is some(report)
+      and report.lines()[1] == "sea,undecided,differs,{sea_readings}"
   })
 }
 
