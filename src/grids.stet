@@ -34,11 +34,18 @@ pub fn Grid.restore(mask: Mask, order: Order, stored: [i16]) -> Grid {
 pub fn Grid.matches_old_reader(self, mask: Mask, order: Order, stored: [i16]) -> Bool {
   proved require stored.size == mask.ocean_count()
 
-  unpacked = OldReader.unpack(old_layout(mask, order), stored) catch e {
+  // Any one filler could also be a temperature, but only land takes on both.
+  layout = old_layout(mask, order)
+  old_grid(layout, stored, 0) == @with_land_as(0)
+    and old_grid(layout, stored, 1) == @with_land_as(1)
+}
+
+fn Grid.with_land_as(self, filler: i16) -> List<i16> { @cells.map(cell => cell else filler) }
+
+fn old_grid(layout: Layout, stored: [i16], filler: i16) -> List<i16> {
+  OldReader.unpack(layout, stored, filler) catch e {
     panic("the old reader refused a layout that fits: {e.message}")
   }
-
-  unpacked == @cells.map(cell => cell else old_reader.land)
 }
 
 pub fn old_layout(mask: Mask, order: Order) -> Layout {

@@ -23,3 +23,11 @@ test "a grid that was read another way doesn't match the old reader's" {
   grid = Grid.restore(mask, Order {}, [1, 2])
   expect not grid.matches_old_reader(mask, Order { direction: :westward }, [1, 2])
 }
+
+test "land doesn't match an ocean cell at any temperature" {
+  value: i16 = each(0, 1, -1, -32_768)
+  mask = Mask.parse("coast", ".#")
+  expect Grid { width: 2, cells: [value, none] }.matches_old_reader(mask, Order {}, [value])
+  expect not Grid { width: 2, cells: [none, none] }.matches_old_reader(mask, Order {}, [value])
+  expect not Grid { width: 2, cells: [value, value] }.matches_old_reader(mask, Order {}, [value])
+}

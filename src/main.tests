@@ -81,8 +81,8 @@ type FaultyReader {}
 FaultyReader is OldReader {
   forward pack
 
-  fn unpack(self, layout: Layout, values: [i16]) -> List<i16> fails glue.LibraryError {
-    var grid = OldReader.unpack(layout, values)
+  fn unpack(self, layout: Layout, values: [i16], filler: i16) -> List<i16> fails glue.LibraryError {
+    var grid = OldReader.unpack(layout, values, filler)
     if layout.is_northward { grid[0] += 1 }
     grid
   }

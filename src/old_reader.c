@@ -28,8 +28,10 @@ static StetOutcome finish(OceanStatus status, I16List result, StetOutcome ok(I16
   return ok(result);
 }
 
-static I16List zeros(size_t count) {
-  return (I16List){.data = stet_allocate(count * sizeof(int16_t)), .size = count};
+static I16List filled(size_t count, int16_t filler) {
+  int16_t *data = stet_allocate(count * sizeof(int16_t));
+  for (size_t at = 0; at < count; at++) data[at] = filler;
+  return (I16List){.data = data, .size = count};
 }
 
 static StetOutcome old_reader_pack(Layout layout, I16Slice grid, StetOutcome ok(I16List result)) {
@@ -37,14 +39,15 @@ static StetOutcome old_reader_pack(Layout layout, I16Slice grid, StetOutcome ok(
   if (grid.size != layout.is_ocean.size) return stet_fail("the grid isn't the size of the mask");
 
   OceanLayout ocean = ocean_layout(layout);
-  I16List values = zeros(ocean_count(&ocean));
+  I16List values = filled(ocean_count(&ocean), 0);
   return finish(ocean_pack(&ocean, grid.data, values.data, values.size), values, ok);
 }
 
-static StetOutcome old_reader_unpack(Layout layout, I16Slice values, StetOutcome ok(I16List result)) {
+static StetOutcome old_reader_unpack(Layout layout, I16Slice values, int16_t filler,
+                                     StetOutcome ok(I16List result)) {
   if (!is_rectangle(layout)) return stet_fail("the mask isn't a rectangle");
 
   OceanLayout ocean = ocean_layout(layout);
-  I16List grid = zeros(layout.is_ocean.size);
+  I16List grid = filled(layout.is_ocean.size, filler);
   return finish(ocean_unpack(&ocean, values.data, values.size, grid.data), grid, ok);
 }

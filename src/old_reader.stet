@@ -11,10 +11,9 @@ pub data Layout {
   start: Size = 0,
 }
 
-// What `unpack` leaves in a land cell.
-pub const land: i16 = 0
-
 pub port OldReader {
   pack(layout: Layout, grid: [i16]) readonly -> List<i16> fails glue.LibraryError
-  unpack(layout: Layout, values: [i16]) readonly -> List<i16> fails glue.LibraryError
+
+  // Unpacks onto a grid that has `filler` in every cell, so that's what is left on land.
+  unpack(layout: Layout, values: [i16], filler: i16) readonly -> List<i16> fails glue.LibraryError
 }

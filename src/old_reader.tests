@@ -19,17 +19,18 @@ test "unpacking gives back the ocean cells that were packed" (
   rows: List<[i16?; 5]>,
   is_northward: Bool,
   is_westward: Bool,
+  filler: i16,
 ) {
   var cells = List<i16?>()
   for row in rows { cells.extend(row) }
   is_ocean = cells.map(cell => cell is not none)
   layout = Layout { is_ocean, width: 5, is_northward, is_westward, start: Sim.below(5) }
-  grid = cells.map(cell => cell else 0)
-  expect OldReader.unpack(layout, OldReader.pack(layout, grid)) == grid
+  grid = cells.map(cell => cell else filler)
+  expect OldReader.unpack(layout, OldReader.pack(layout, grid), filler) == grid
 }
 
 test "a list that's too short or too long is refused" {
-  expect OldReader.unpack(islands, numbered[..each(0, 5, 7)]) fails glue.LibraryError { .. }
+  expect OldReader.unpack(islands, numbered[..each(0, 5, 7)], 0) fails glue.LibraryError { .. }
 }
 
 test "a grid of the wrong size is refused" {
@@ -40,5 +41,5 @@ test "a layout that makes no sense is refused" {
   (width, start) = each((0, 0), (3, 0), (4, 4))
   layout = Layout { ..islands, width, start }
   expect OldReader.pack(layout, numbered) fails glue.LibraryError { .. }
-  expect OldReader.unpack(layout, numbered[..6]) fails glue.LibraryError { .. }
+  expect OldReader.unpack(layout, numbered[..6], 0) fails glue.LibraryError { .. }
 }

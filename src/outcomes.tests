@@ -25,9 +25,11 @@ test "a file is restored until the margin reaches its lead" {
 test "a grid is withheld if the old reader's differs in even one cell" {
   mask = continents("early", 0)
   layout = grids.old_layout(mask, Order {})
-  var altered = OldReader.unpack(layout, OldReader.pack(layout, climate()))
-  altered[each(0, altered.size - 1)] += 1
-  OldReader.unpack.answer_next(altered)
+  stored = OldReader.pack(layout, climate())
+  var answers = [OldReader.unpack(layout, stored, 0), OldReader.unpack(layout, stored, 1)]
+  wrong = each(0, 1)
+  answers[wrong][each(0, mask.is_ocean.size - 1)] += 1
+  for answer in answers[..wrong + 1] { OldReader.unpack.answer_next(answer) }
   expect search(0).examine(packed_climate(mask, Order {})) is :old_reader_differs(_)
 }
 
