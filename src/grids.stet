@@ -34,10 +34,30 @@ pub fn Grid.restore(mask: Mask, order: Order, stored: [i16]) -> Grid {
 pub fn Grid.matches_old_reader(self, mask: Mask, order: Order, stored: [i16]) -> Bool {
   proved require stored.size == mask.ocean_count()
 
-  // Any one filler could also be a temperature, but only land takes on both.
+  claim if result { @is_confirmed(mask, order, stored) }
+
   layout = old_layout(mask, order)
   old_grid(layout, stored, 0) == @with_land_as(0)
     and old_grid(layout, stored, 1) == @with_land_as(1)
+}
+
+// The old reader was told this mask, order and list of values, and gave this grid. Any one filler
+// could also be a temperature, but only land takes on both.
+pub spec fn Grid.is_confirmed(self, mask: Mask, order: Order, stored: [i16]) -> Bool {
+  @was_unpacked(mask, order, stored, 0) and @was_unpacked(mask, order, stored, 1)
+}
+
+spec fn Grid.was_unpacked(self, mask: Mask, order: Order, stored: [i16], land: i16) -> Bool {
+  any OldReader.unpack(layout, values, filler) returned unpacked {
+    layout.is_ocean == mask.is_ocean
+      and layout.width == mask.width
+      and layout.is_northward == (order.rows is :northward)
+      and layout.is_westward == (order.direction is :westward)
+      and layout.start == order.start
+      and values == stored
+      and filler == land
+      and unpacked == @cells.map(cell => cell else land)
+  }
 }
 
 fn Grid.with_land_as(self, filler: i16) -> List<i16> { @cells.map(cell => cell else filler) }

@@ -41,7 +41,10 @@ fn Search.examine_values(self, stored: [i16]) -> Outcome {
     }
   }
 
-  claim if result is :restored(_, _) { Grid.matches_old_reader returned true }
+  // The old reader gave that very grid for the winning mask and order.
+  claim if result is :restored(two, grid) {
+    grid.is_confirmed(@known[two.best.mask], two.best.order, stored)
+  }
 
   match readings.decide(readings.try_all(@known, @starts, stored), @margin) {
     :no_mask_fits => :no_mask_fits(stored.size)
