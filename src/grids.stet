@@ -1,5 +1,5 @@
 // A temperature grid that has its land back.
-import ./masks { Mask }
+import ./masks { Mask, ocean_values }
 import ./old_reader { Layout, OldReader }
 import ./scanning { Order }
 
@@ -7,11 +7,14 @@ import ./scanning { Order }
 pub data Grid { width: Size, cells: List<i16?> }
 
 pub fn Grid.restore(mask: Mask, order: Order, stored: [i16]) -> Grid {
-  proved require stored.size == mask.ocean_count()
+  proved require stored.size == mask.ocean_count() and order.start < mask.width
 
   // Every stored value lands unchanged in exactly one ocean cell.
-  claim is_permutation(result.cells.filter_map(cell => cell), stored)
-  claim result.cells.map(cell => cell is not none) == mask.is_ocean and result.width == mask.width
+  claim is_permutation(ocean_values(result.cells), stored)
+  claim mask.outlines(result.cells) and result.width == mask.width
+
+  // Each is in the cell that it came from, so scanning the grid in this order gives the file again.
+  claim order.scan(result.cells, mask.width) == stored
 
   values = order.undo(mask, stored)
   var cells = List<i16?>(), placed = 0
@@ -27,6 +30,7 @@ pub fn Grid.restore(mask: Mask, order: Order, stored: [i16]) -> Grid {
     }
   }
 
+  proof scanning.scan_is_pack(order, cells, mask.is_ocean, mask.width)
   Grid { width: mask.width, cells }
 }
 

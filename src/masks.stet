@@ -63,6 +63,16 @@ pub fn Mask.next_ocean_column(self, from: Int) -> Int? {
   none
 }
 
+// Every ocean cell has a value, and no land cell does.
+pub spec fn Mask.outlines(self, cells: [i16?]) -> Bool {
+  cells.map(cell => cell is not none) == @is_ocean
+}
+
+pub spec fn ocean_in(is_ocean: [Bool]) -> Int { is_ocean.count(cell => cell) }
+
+// The values of a grid's cells, which hold none on land.
+pub spec fn ocean_values(cells: [i16?]) -> [i16] { cells.filter_map(cell => cell) }
+
 spec fn are_running_counts(counts: [Size], cells: [Bool]) -> Bool {
   counts.size == cells.size + 1
     and every at, count in counts { count == cells[..at].count(is_ocean => is_ocean) }

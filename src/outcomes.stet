@@ -1,6 +1,6 @@
 // What becomes of one file: a restored grid, or a reason why there's none.
 import ./grids { Grid }
-import ./masks { Mask }
+import ./masks { Mask, ocean_values }
 import ./readings { BestTwo, Margin }
 import ./scanning { Longitude }
 
@@ -23,9 +23,15 @@ fn Search.examine_values(self, stored: [i16]) -> Outcome {
   // Whoever gets a grid gets all of the file's values, on a mask that fits and that clearly won.
   claim if result is :restored(two, grid) {
     two.best.fits(@known, stored)
-      and is_permutation(grid.cells.filter_map(cell => cell), stored)
-      and grid.cells.map(cell => cell is not none) == @known[two.best.mask].is_ocean
+      and is_permutation(ocean_values(grid.cells), stored)
+      and @known[two.best.mask].outlines(grid.cells)
       and two.runner_up.score - two.best.score > @margin
+  }
+
+  // Scanning the grid in the reported order gives the file again.
+  claim if result is :restored(two, grid) {
+    grid.width == @known[two.best.mask].width
+      and two.best.order.scan(grid.cells, grid.width) == stored
   }
 
   // It's the smoothest of all the readings, and no other is within the margin of it.

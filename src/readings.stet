@@ -29,7 +29,9 @@ pub fn try_all(known: [Mask], starts: [Longitude], stored: [i16]) -> List<Readin
 }
 
 pub spec fn Reading.fits(self, known: [Mask], stored: [i16]) -> Bool {
-  @mask < known.size and known[@mask].is_ocean.count(is_ocean => is_ocean) == stored.size
+  @mask < known.size
+    and known[@mask].is_ocean.count(is_ocean => is_ocean) == stored.size
+    and @order.start < known[@mask].width
 }
 
 pub fn decide(tried: [Reading], margin: Margin) -> Verdict {

@@ -1,5 +1,7 @@
 // The orders in which a writer could have scanned a mask's cells, and how to undo them.
-import ./masks { Mask }
+import ./masks { Mask, ocean_values, ocean_in }
+
+part proofs/scanning
 
 pub type RowOrder = southward | northward
 pub type RowDirection = eastward | westward
@@ -15,6 +17,8 @@ const full_circle: Angle = 360
 
 // Lists the orders that start at any of these longitudes, or at every column if there are none.
 pub fn orders(mask: Mask, starts: [Longitude]) -> List<Order> {
+  claim every order in result { order.start < mask.width }
+
   var found = List<Order>()
   for direction in RowDirection.all {
     columns = if starts.is_empty() {
@@ -60,10 +64,54 @@ fn distinct_starts(mask: Mask, columns: [Int]) -> List<Int> {
   first_by_shore.values()
 }
 
+// What a writer stores for these cells, which are in map order, with none on land.
+pub spec fn Order.scan(self, cells: [i16?], width: Int) -> [i16] {
+  require @start < width
+  decreases cells.size
+
+  if cells.size < width { return [] }
+  above = @scan(cells[..cells.size - width], width)
+  last = @scan_row(cells[cells.size - width..])
+  match @rows {
+    :southward => above + last
+    :northward => last + above
+  }
+}
+
+pub spec fn Order.scan_row(self, row: [i16?]) -> [i16] {
+  require @start < row.size
+
+  from_start = row[@start..] + row[..@start]
+  match @direction {
+    :eastward => ocean_values(from_start)
+    :westward => ocean_values(from_start).reversed()
+  }
+}
+
+// No shuffle of a grid's values scans to the same file, so the file and the order fix the grid.
+pub proof fn only_one_grid_scans_to_a_file(order: Order, a: [i16?], b: [i16?], mask: Mask) {
+  require order.start < mask.width and mask.outlines(a) and mask.outlines(b)
+  require order.scan(a, mask.width) == order.scan(b, mask.width)
+  claim a == b
+
+  scan_is_pack(order, a, mask.is_ocean, mask.width)
+  scan_is_pack(order, b, mask.is_ocean, mask.width)
+  pack_loses_nothing(
+    order,
+    mask.is_ocean,
+    mask.width,
+    mask.height,
+    ocean_values(a),
+    ocean_values(b),
+  )
+  same_values_same_cells(a, b, mask.is_ocean)
+}
+
 // Takes values that were stored in this order, and returns them in map order.
 pub fn Order.undo(self, mask: Mask, stored: [i16]) -> List<i16> {
-  proved require stored.size == mask.ocean_count()
+  proved require stored.size == mask.ocean_count() and @start < mask.width
   claim is_permutation(result, stored)
+  claim @pack(mask.is_ocean, mask.width, result) == stored
 
   var values = List<i16>()
   values.reserve(stored.size)
@@ -71,6 +119,10 @@ pub fn Order.undo(self, mask: Mask, stored: [i16]) -> List<i16> {
     invariant values.size == mask.ocean_before(row * mask.width) and values.size <= stored.size
     invariant if @rows is :southward { is_permutation(values, stored[..values.size]) }
     invariant if @rows is :northward { is_permutation(values, stored[stored.size - values.size..]) }
+    invariant @pack(mask.is_ocean[..row * mask.width], mask.width, values) == match @rows {
+      :southward => stored[..values.size]
+      :northward => stored[stored.size - values.size..]
+    }
 
     first = mask.ocean_before(row * mask.width)
     end = mask.ocean_before((row + 1) * mask.width)
@@ -89,6 +141,8 @@ pub fn Order.undo(self, mask: Mask, stored: [i16]) -> List<i16> {
 // Adds a row's values from west to east, given how many of them lie west of where its scan began.
 simd fn add_row(edit values: List<i16>, row: [i16], direction: RowDirection, west_of_start: Int) {
   claim is_permutation(values, old values + row)
+  claim 0 <= west_of_start <= row.size and values[..old values.size] == old values
+  claim turned(values[old values.size..], direction, west_of_start) == row
 
   match direction {
     :eastward => {

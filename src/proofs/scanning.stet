@@ -1,0 +1,105 @@
+part of scanning
+
+// `Order.scan` for code that has only the ocean's values, in map order.
+pub spec fn Order.pack(self, is_ocean: [Bool], width: Int, values: [i16]) -> [i16] {
+  require @start < width and values.size == ocean_in(is_ocean)
+  decreases is_ocean.size
+
+  if is_ocean.size < width { return [] }
+  edge = is_ocean.size - width
+  first = ocean_in(is_ocean[..edge])
+  above = @pack(is_ocean[..edge], width, values[..first])
+  last = turned(values[first..], @direction, ocean_in(is_ocean[edge..edge + @start]))
+  match @rows {
+    :southward => above + last
+    :northward => last + above
+  }
+}
+
+spec fn turned(row: [i16], direction: RowDirection, west_of_start: Int) -> [i16] {
+  require 0 <= west_of_start <= row.size
+
+  from_start = row[west_of_start..] + row[..west_of_start]
+  match direction {
+    :eastward => from_start
+    :westward => from_start.reversed()
+  }
+}
+
+pub proof fn scan_is_pack(order: Order, cells: [i16?], is_ocean: [Bool], width: Int) {
+  require order.start < width and cells.map(cell => cell is not none) == is_ocean
+  claim ocean_values(cells).size == ocean_in(is_ocean)
+  claim order.scan(cells, width) == order.pack(is_ocean, width, ocean_values(cells))
+  decreases cells.size
+
+  if cells.size >= width {
+    edge = cells.size - width
+    scan_is_pack(order, cells[..edge], is_ocean[..edge], width)
+    split_values(cells, is_ocean, edge)
+    scan_row_is_turned(order, cells[edge..], is_ocean[edge..])
+    prove is_ocean[edge..][..order.start] == is_ocean[edge..edge + order.start]
+  }
+}
+
+proof fn scan_row_is_turned(order: Order, row: [i16?], is_ocean: [Bool]) {
+  require order.start < row.size and row.map(cell => cell is not none) == is_ocean
+  claim ocean_in(is_ocean[..order.start]) <= ocean_values(row).size
+  claim order.scan_row(row)
+    == turned(ocean_values(row), order.direction, ocean_in(is_ocean[..order.start]))
+
+  split_values(row, is_ocean, order.start)
+}
+
+proof fn split_values(cells: [i16?], is_ocean: [Bool], at: Int) {
+  require 0 <= at <= cells.size and cells.map(cell => cell is not none) == is_ocean
+  claim ocean_values(cells) == ocean_values(cells[..at]) + ocean_values(cells[at..])
+  claim ocean_values(cells[..at]).size == ocean_in(is_ocean[..at])
+}
+
+proof fn pack_loses_nothing(
+  order: Order,
+  is_ocean: [Bool],
+  width: Int,
+  height: Int,
+  a: [i16],
+  b: [i16],
+) {
+  require order.start < width and is_ocean.size == width * height
+  require a.size == ocean_in(is_ocean) and b.size == a.size
+  claim order.pack(is_ocean, width, a).size == a.size
+  claim if order.pack(is_ocean, width, a) == order.pack(is_ocean, width, b) { a == b }
+  decreases is_ocean.size
+
+  if is_ocean.size >= width {
+    edge = is_ocean.size - width
+    first = ocean_in(is_ocean[..edge])
+    pack_loses_nothing(order, is_ocean[..edge], width, height - 1, a[..first], b[..first])
+    turning_loses_nothing(
+      a[first..],
+      b[first..],
+      order.direction,
+      ocean_in(is_ocean[edge..edge + order.start]),
+    )
+  }
+}
+
+proof fn turning_loses_nothing(a: [i16], b: [i16], direction: RowDirection, west: Int) {
+  require 0 <= west <= a.size and a.size == b.size
+  claim turned(a, direction, west).size == a.size
+  claim if turned(a, direction, west) == turned(b, direction, west) { a == b }
+}
+
+proof fn same_values_same_cells(a: [i16?], b: [i16?], is_ocean: [Bool]) {
+  require a.map(cell => cell is not none) == is_ocean
+    and b.map(cell => cell is not none) == is_ocean
+  require ocean_values(a) == ocean_values(b)
+  claim a == b
+  decreases a.size
+
+  if a.size > 0 {
+    last = a.size - 1
+    split_values(a, is_ocean, last)
+    split_values(b, is_ocean, last)
+    same_values_same_cells(a[..last], b[..last], is_ocean[..last])
+  }
+}
