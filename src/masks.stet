@@ -53,7 +53,12 @@ pub fn Mask.ocean_before(self, cell: Int) -> Size { @running_counts[cell] }
 
 // Going east from this column and round the globe, returns the first that has any ocean in it.
 pub fn Mask.next_ocean_column(self, from: Int) -> Int? {
+  proved require 0 <= from < @width
+  claim @is_shore(from, result)
+
   for step in 0..@width {
+    invariant @are_dry(from, min(from + step, @width)) and @are_dry(0, from + step - @width)
+
     column = (from + step) % @width
     for row in 0..@height {
       if @is_ocean[row * @width + column] { return column }
@@ -61,6 +66,31 @@ pub fn Mask.next_ocean_column(self, from: Int) -> Int? {
   }
 
   none
+}
+
+pub spec fn Mask.is_shore(self, from: Int, shore: Int?) -> Bool {
+  match shore {
+    some(column) => 0 <= column < @width and not @is_dry(column) and @is_dry_eastward(from, column)
+    none => @are_dry(0, @width)
+  }
+}
+
+// The column is land from pole to pole.
+pub spec fn Mask.is_dry(self, column: Int) -> Bool {
+  every row in 0..@height { @is_ocean.get(row * @width + column) != true }
+}
+
+pub spec fn Mask.are_dry(self, first: Int, end: Int) -> Bool {
+  every column in first..end { @is_dry(column) }
+}
+
+// There's only land on the way east from one column's western edge to another's.
+pub spec fn Mask.is_dry_eastward(self, from: Int, to: Int) -> Bool {
+  if from <= to { @are_dry(from, to) } else { @are_dry(from, @width) and @are_dry(0, to) }
+}
+
+pub spec fn Mask.has_only_land_between(self, a: Int, b: Int) -> Bool {
+  @is_dry_eastward(a, b) or @is_dry_eastward(b, a)
 }
 
 // Every ocean cell has a value, and no land cell does.

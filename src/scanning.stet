@@ -17,22 +17,93 @@ const full_circle: Angle = 360
 
 // Lists the orders that start at any of these longitudes, or at every column if there are none.
 pub fn orders(mask: Mask, starts: [Longitude]) -> List<Order> {
-  claim every order in result { order.start < mask.width }
-
-  var found = List<Order>()
-  for direction in RowDirection.all {
-    columns = if starts.is_empty() {
-      List.filled_by(mask.width, column => column)
-    } else {
-      starts.map(start => nearest_edge(start, mask.width, direction))
-    }
-
-    for start in distinct_starts(mask, columns) {
-      for rows in RowOrder.all { found.push(Order { rows, direction, start }) }
+  // Each order that the user allows is listed, or one that's just like it, and nothing else is.
+  claim every order in result { order.is_allowed(mask, starts) }
+  claim every order: Order {
+    if order.is_allowed(mask, starts) {
+      any listed in result { listed.is_like(order, mask) }
     }
   }
 
+  // None is listed twice, or it would tie with itself.
+  claim are_all_different(result, mask)
+
+  orders_going(:eastward, mask, starts) + orders_going(:westward, mask, starts)
+}
+
+fn orders_going(direction: RowDirection, mask: Mask, starts: [Longitude]) -> List<Order> {
+  claim every order in result {
+    order.direction == direction and order.is_allowed(mask, starts)
+  }
+
+  claim every order: Order {
+    if order.direction == direction and order.is_allowed(mask, starts) {
+      any listed in result { listed.is_like(order, mask) }
+    }
+  }
+
+  claim are_all_different(result, mask)
+
+  columns = if starts.is_empty() {
+    List.filled_by(mask.width, column => column)
+  } else {
+    starts.map(start => nearest_edge(start, mask.width, direction))
+  }
+
+  prove every order: Order {
+    if order.direction == direction and order.is_allowed(mask, starts) { columns.has(order.start) }
+  }
+
+  kept = distinct_starts(mask, columns)
+  var found = List<Order>()
+  for at, start in kept {
+    invariant every order in found { order.direction == direction and kept[..at].has(order.start) }
+    invariant every done in kept[..at] {
+      found.has(Order { rows: :southward, direction, start: done })
+        and found.has(Order { rows: :northward, direction, start: done })
+    }
+
+    invariant are_all_different(found, mask)
+
+    found.push(Order { rows: :southward, direction, start })
+    found.push(Order { rows: :northward, direction, start })
+  }
+
   found
+}
+
+pub spec fn are_all_different(listed: [Order], mask: Mask) -> Bool {
+  every j in 0..listed.size {
+    every i in 0..j { not listed[i].is_like(listed[j], mask) }
+  }
+}
+
+pub spec fn Order.is_allowed(self, mask: Mask, starts: [Longitude]) -> Bool {
+  @start < mask.width
+    and (starts.is_empty()
+      or any start in starts { @start == edge_at(start, mask.width, @direction) })
+}
+
+// The two visit the ocean in the same sequence, so they're one reading.
+pub spec fn Order.is_like(self, other: Order, mask: Mask) -> Bool {
+  @rows == other.rows
+    and @direction == other.direction
+    and mask.has_only_land_between(@start, other.start)
+}
+
+// Counts the cells whose middles are west of the longitude. One whose middle is right on it counts
+// only if the scan goes west.
+pub spec fn edge_at(longitude: Longitude, width: Int, direction: RowDirection) -> Int {
+  require width > 0
+
+  cell = full_circle.units
+  east = longitude.units * width
+  middles = match direction {
+    :eastward => (east - cell / 2).ceil_div(cell)
+    :westward => (east - cell / 2).floor_div(cell) + 1
+  }
+
+  middles.floor_mod(width)
 }
 
 // Returns the degrees east at which each row's scan begins.
@@ -43,6 +114,9 @@ pub fn Order.start_longitude(self, mask: Mask) -> Angle {
 // Returns the column whose western edge is nearest. From the very middle of a cell, it picks the
 // edge that makes that cell the first one scanned.
 fn nearest_edge(longitude: Longitude, width: Int, direction: RowDirection) -> Int {
+  proved require width > 0
+  claim result == edge_at(longitude, width, direction) and 0 <= result < width
+
   rounding: Round = match direction {
     :eastward => :half_down
     :westward => :half_up
@@ -56,8 +130,26 @@ fn nearest_edge(longitude: Longitude, width: Int, direction: RowDirection) -> In
 // Starts that have only land between them visit the ocean in the same sequence. They're one order,
 // which would tie with itself if it were tried twice, so this keeps just the first of them.
 fn distinct_starts(mask: Mask, columns: [Int]) -> List<Int> {
+  proved require every column in columns { 0 <= column < mask.width }
+  claim every kept in result { columns.has(kept) }
+  claim every column in columns {
+    any kept in result { mask.has_only_land_between(kept, column) }
+  }
+
+  claim every j in 0..result.size {
+    every i in 0..j { not mask.has_only_land_between(result[i], result[j]) }
+  }
+
   var first_by_shore = Map<Int?, Int>()
-  for column in columns {
+  for at, column in columns {
+    invariant every shore, kept in first_by_shore {
+      columns.has(kept) and mask.is_shore(kept, shore)
+    }
+
+    invariant every seen in columns[..at] {
+      any kept in first_by_shore.values() { mask.has_only_land_between(kept, seen) }
+    }
+
     _ = first_by_shore.get_or_insert(mask.next_ocean_column(column), column)
   }
 
@@ -86,6 +178,15 @@ pub spec fn Order.scan_row(self, row: [i16?]) -> [i16] {
     :eastward => ocean_values(from_start)
     :westward => ocean_values(from_start).reversed()
   }
+}
+
+// Trying just one of two like orders loses nothing, since they give the same file for any grid.
+pub proof fn like_orders_scan_alike(a: Order, b: Order, cells: [i16?], mask: Mask) {
+  require a.start < mask.width and b.start < mask.width and a.is_like(b, mask)
+  require mask.outlines(cells)
+  claim a.scan(cells, mask.width) == b.scan(cells, mask.width)
+
+  first_rows_scan_alike(a, b, cells, mask, mask.height)
 }
 
 // No shuffle of a grid's values scans to the same file, so the file and the order fix the grid.

@@ -103,3 +103,51 @@ proof fn same_values_same_cells(a: [i16?], b: [i16?], is_ocean: [Bool]) {
     same_values_same_cells(a[..last], b[..last], is_ocean[..last])
   }
 }
+
+proof fn first_rows_scan_alike(a: Order, b: Order, cells: [i16?], mask: Mask, rows: Int) {
+  require a.start < mask.width and b.start < mask.width and a.is_like(b, mask)
+  require mask.outlines(cells) and 0 <= rows <= mask.height
+  claim a.scan(cells[..rows * mask.width], mask.width)
+    == b.scan(cells[..rows * mask.width], mask.width)
+  decreases rows
+
+  if rows > 0 {
+    first_rows_scan_alike(a, b, cells, mask, rows - 1)
+    edge = (rows - 1) * mask.width
+    row = cells[edge..rows * mask.width]
+    prove every column in 0..mask.width {
+      if mask.is_dry(column) { row[column] is none }
+    }
+
+    if mask.is_dry_eastward(a.start, b.start) {
+      skip_land(row, a.start, b.start)
+    } else {
+      skip_land(row, b.start, a.start)
+    }
+
+    prove a.scan_row(row) == b.scan_row(row)
+    prove cells[..rows * mask.width][..edge] == cells[..edge]
+      and cells[..rows * mask.width][edge..] == row
+  }
+}
+
+proof fn skip_land(row: [i16?], from: Int, to: Int) {
+  require 0 <= from < row.size and 0 <= to < row.size
+  require if from <= to {
+    every at in from..to { row[at] is none }
+  }
+
+  require if from > to {
+    every at in from..row.size { row[at] is none } and every at in 0..to { row[at] is none }
+  }
+
+  claim ocean_values(row[from..] + row[..from]) == ocean_values(row[to..] + row[..to])
+
+  if from <= to {
+    prove ocean_values(row[from..to]).is_empty()
+    prove row[from..] == row[from..to] + row[to..] and row[..to] == row[..from] + row[from..to]
+  } else {
+    prove ocean_values(row[from..]).is_empty() and ocean_values(row[..to]).is_empty()
+    prove row[to..] == row[to..from] + row[from..] and row[..from] == row[..to] + row[to..from]
+  }
+}
