@@ -1,8 +1,8 @@
 // Tries each way of reading a file, and decides whether one of them is clearly the best.
 import parallel
-import ./masks { Mask }
+import ./masks { Mask, ocean_in }
 import ./scanning { Longitude, Order }
-import ./smoothness { Degrees, Joins }
+import ./smoothness { Degrees, Joins, grid_score }
 
 pub type Margin = Degrees where it >= 0, "can't be negative"
 
@@ -12,20 +12,102 @@ pub data BestTwo { best: Reading, runner_up: Reading }
 
 pub type Verdict = clear(BestTwo) | too_close(BestTwo) | no_mask_fits
 
+// One way that a file might have been made: from this grid, on this mask, in this order.
+pub spec data Origin { mask: Size, order: Order, cells: List<i16?> }
+
+// The user allows the mask and the order, and scanning the grid gives exactly these values.
+pub spec fn Origin.explains(self, known: [Mask], starts: [Longitude], stored: [i16]) -> Bool {
+  known.get(@mask) is some(mask)
+    and @order.is_allowed(mask, starts)
+    and mask.outlines(@cells)
+    and @order.scan(@cells, mask.width) == stored
+}
+
 pub fn try_all(known: [Mask], starts: [Longitude], stored: [i16]) -> List<Reading> {
   // A mask is considered only when its ocean cell count equals the file's value count.
   claim every reading in result { reading.fits(known, stored) }
 
+  // Every mask that fits is read in every order that's allowed, once.
+  claim every reading in result { reading.is_sound(known, starts, stored) }
+  claim covers(result, known.size, known, starts, stored)
+  claim are_all_different(result, known)
+
   var found = List<Reading>()
   for at, mask in known {
+    invariant every reading in found {
+      reading.mask < at and reading.fits(known, stored) and reading.is_sound(known, starts, stored)
+    }
+
+    invariant covers(found, at, known, starts, stored)
+    invariant are_all_different(found, known)
+
     if mask.ocean_count() != stored.size { continue }
-    joins = Joins.of(mask)
-    found.append(parallel.map(scanning.orders(mask, starts), order => {
-      Reading { mask: at, order, score: joins.score(order.undo(mask, stored)) }
-    }))
+    found.append(try_mask(known, at, starts, stored))
   }
 
   found
+}
+
+fn try_mask(known: [Mask], at: Size, starts: [Longitude], stored: [i16]) -> List<Reading> {
+  proved require at < known.size and known[at].ocean_count() == stored.size
+  claim every reading in result {
+    reading.mask == at and reading.is_sound(known, starts, stored)
+  }
+
+  claim every order: Order {
+    if order.is_allowed(known[at], starts) {
+      any reading in result { reading.stands_for(at, order, known) }
+    }
+  }
+
+  claim are_all_different(result, known)
+
+  mask = known[at]
+  joins = Joins.of(mask)
+  parallel.map(scanning.orders(mask, starts), order => {
+    values = order.undo(mask, stored)
+    proof scanning.undoes_like_orders(order, mask, values)
+    Reading { mask: at, order, score: joins.score(values) }
+  })
+}
+
+spec fn covers(
+  tried: [Reading],
+  mask_count: Int,
+  known: [Mask],
+  starts: [Longitude],
+  stored: [i16],
+) -> Bool {
+  every at, mask in known {
+    every order: Order {
+      if at < mask_count
+          and ocean_in(mask.is_ocean) == stored.size
+          and order.is_allowed(mask, starts) {
+        any reading in tried { reading.stands_for(at, order, known) }
+      }
+    }
+  }
+}
+
+spec fn are_all_different(tried: [Reading], known: [Mask]) -> Bool {
+  every j in 0..tried.size {
+    every i in 0..j {
+      not tried[i].stands_for(tried[j].mask, tried[j].order, known)
+    }
+  }
+}
+
+pub spec fn Reading.stands_for(self, mask: Int, order: Order, known: [Mask]) -> Bool {
+  @mask == mask and mask < known.size and @order.is_like(order, known[mask])
+}
+
+// The user allows it, and its score is that of the grid that it gives.
+pub spec fn Reading.is_sound(self, known: [Mask], starts: [Longitude], stored: [i16]) -> Bool {
+  @fits(known, stored) and @order.is_allowed(known[@mask], starts) and every origin: Origin {
+    if origin.explains(known, starts, stored) and @stands_for(origin.mask, origin.order, known) {
+      grid_score(known[@mask], origin.cells) == @score
+    }
+  }
 }
 
 pub spec fn Reading.fits(self, known: [Mask], stored: [i16]) -> Bool {

@@ -3,7 +3,7 @@
 //
 // The ocean cools toward the poles however it's read, and by enough to drown those signs. So a step
 // from north to south only counts by how far it is from the mean step between its two rows.
-import ./masks { Mask }
+import ./masks { Mask, ocean_values }
 
 pub type Degrees = Decimal(6)
 
@@ -49,6 +49,13 @@ pub fn Joins.score(self, values: [i16]) -> Degrees {
   if count == 0 { return 0 }
   Degrees.from_float((squares / F64(count)).sqrt() / 100.0, :half_even)
     else panic("two values differ by less than 656 degrees")
+}
+
+// The score of a grid on this mask.
+pub spec fn grid_score(mask: Mask, cells: [i16?]) -> Degrees {
+  require mask.outlines(cells)
+
+  Joins.of(mask).score(ocean_values(cells))
 }
 
 fn Pairs.add(edit self, mask: Mask, cell: Int, neighbor: Int) {

@@ -104,6 +104,26 @@ proof fn same_values_same_cells(a: [i16?], b: [i16?], is_ocean: [Bool]) {
   }
 }
 
+pub proof fn undoes_like_orders(order: Order, mask: Mask, values: [i16]) {
+  require order.start < mask.width and values.size == ocean_in(mask.is_ocean)
+
+  spec stored = order.pack(mask.is_ocean, mask.width, values)
+  claim every other: Order {
+    every cells: List<i16?> {
+      if other.start < mask.width
+          and order.is_like(other, mask)
+          and mask.outlines(cells)
+          and other.scan(cells, mask.width) == stored {
+        ocean_values(cells) == values
+      }
+    }
+  } by {
+    like_orders_scan_alike(order, other, cells, mask)
+    scan_is_pack(order, cells, mask.is_ocean, mask.width)
+    pack_loses_nothing(order, mask.is_ocean, mask.width, mask.height, ocean_values(cells), values)
+  }
+}
+
 proof fn first_rows_scan_alike(a: Order, b: Order, cells: [i16?], mask: Mask, rows: Int) {
   require a.start < mask.width and b.start < mask.width and a.is_like(b, mask)
   require mask.outlines(cells) and 0 <= rows <= mask.height
