@@ -38,7 +38,7 @@ pub fn Grid.restore(mask: Mask, order: Order, stored: [i16]) -> Grid {
 pub fn Grid.matches_old_reader(self, mask: Mask, order: Order, stored: [i16]) -> Bool {
   proved require stored.size == mask.ocean_count()
 
-  claim if result { @is_confirmed(mask, order, stored) }
+  claim result == @is_confirmed(mask, order, stored)
 
   layout = old_layout(mask, order)
   old_grid(layout, stored, 0) == @with_land_as(0)

@@ -1,8 +1,9 @@
 // What becomes of one file: a restored grid, or a reason why there's none.
 import ./grids { Grid }
-import ./masks { Mask, ocean_values }
-import ./readings { BestTwo, Margin }
-import ./scanning { Longitude }
+import ./masks { Mask, ocean_in, ocean_values }
+import ./readings { BestTwo, Margin, Origin }
+import ./scanning { Longitude, is_only_grid }
+import ./smoothness { grid_score }
 
 pub data Search { known: List<Mask>, starts: List<Longitude>, margin: Margin }
 
@@ -15,35 +16,28 @@ pub type Outcome =
   | unreadable(reason: Text)
 
 pub fn Search.examine(self, contents: [u8]) -> Outcome {
-  stored = stored_values(contents) else return :odd_size
-  @examine_values(stored)
-}
+  spec stored = values_in(contents)
 
-fn Search.examine_values(self, stored: [i16]) -> Outcome {
-  // Whoever gets a grid gets all of the file's values, on a mask that fits and that clearly won.
+  // Whoever gets a grid gets all of the file's values, on a mask that fits, each in the cell that
+  // the reported order puts it in. The reported score is that grid's.
   claim if result is :restored(two, grid) {
+    mask = @known[two.best.mask]
     two.best.fits(@known, stored)
       and is_permutation(ocean_values(grid.cells), stored)
-      and @known[two.best.mask].outlines(grid.cells)
-      and two.runner_up.score - two.best.score > @margin
+      and mask.outlines(grid.cells)
+      and grid.width == mask.width
+      and two.best.order.scan(grid.cells, mask.width) == stored
+      and two.best.score == grid_score(mask, grid.cells)
   }
 
-  // Scanning the grid in the reported order gives the file again.
+  // If the file could have come from another mask, order or grid, that one is rougher by more than
+  // the margin.
   claim if result is :restored(two, grid) {
-    grid.width == @known[two.best.mask].width
-      and two.best.order.scan(grid.cells, grid.width) == stored
-  }
-
-  // It's the smoothest of all the readings, and no other is within the margin of it.
-  claim if result is :restored(two, _) {
-    any readings.try_all(_, _, _) returned tried {
-      tried.has(two.best) and tried.count(reading => reading.score <= two.best.score + @margin) == 1
-    }
-  }
-
-  claim if result is :too_close(two) {
-    any readings.try_all(_, _, _) returned tried {
-      two.lead(tried) and two.runner_up.score - two.best.score <= @margin
+    every origin: Origin {
+      if origin.explains(@known, @starts, stored)
+          and grid_score(@known[origin.mask], origin.cells) <= two.best.score + @margin {
+        two.best.stands_for(origin.mask, origin.order, @known) and origin.cells == grid.cells
+      }
     }
   }
 
@@ -52,21 +46,48 @@ fn Search.examine_values(self, stored: [i16]) -> Outcome {
     grid.is_confirmed(@known[two.best.mask], two.best.order, stored)
   }
 
-  match readings.decide(readings.try_all(@known, @starts, stored), @margin) {
-    :no_mask_fits => :no_mask_fits(stored.size)
+  claim if result is :old_reader_differs(_) { Grid.matches_old_reader returned false }
+
+  // The readings that are reported are the best two, and no file is refused without its reason.
+  claim (result is :odd_size) == (contents.size % 2 == 1)
+  claim match result {
+    :restored(two, _) | :old_reader_differs(two) =>
+      two.are_best(@known, @starts, stored) and two.runner_up.score - two.best.score > @margin
+    :too_close(two) =>
+      two.are_best(@known, @starts, stored) and two.runner_up.score - two.best.score <= @margin
+    :no_mask_fits(count) => count == stored.size
+      and every mask in @known { ocean_in(mask.is_ocean) != count }
+    :odd_size => true
+    :unreadable(_) => false
+  }
+
+  values = stored_values(contents) else return :odd_size
+  match readings.choose(@known, @starts, values, @margin) {
+    :no_mask_fits => :no_mask_fits(values.size)
     :too_close(two) => :too_close(two)
     :clear(two) => {
       mask = @known[two.best.mask]
-      grid = Grid.restore(mask, two.best.order, stored)
-      is_confirmed = grid.matches_old_reader(mask, two.best.order, stored)
+      grid = Grid.restore(mask, two.best.order, values)
+      proof is_only_grid(two.best.order, grid.cells, mask)
+      spec found = Origin { mask: two.best.mask, order: two.best.order, cells: grid.cells }
+      prove found.explains(@known, @starts, values)
+        and two.best.stands_for(found.mask, found.order, @known)
+      is_confirmed = grid.matches_old_reader(mask, two.best.order, values)
       if is_confirmed { :restored(two, grid) } else { :old_reader_differs(two) }
     }
   }
 }
 
-// A file is a bare list of little-endian 16-bit numbers. Returns none if it ends inside one.
+// A file is a bare list of little-endian, signed 16-bit numbers.
+pub spec fn values_in(contents: [u8]) -> [i16] {
+  range_list(0, contents.size / 2)
+    .map(at => i16.wrap(Int(contents[2 * at]) + 256 * Int(contents[2 * at + 1])))
+}
+
+// Returns none if the file ends inside a number.
 fn stored_values(contents: [u8]) -> List<i16>? {
   claim (result is none) == (contents.size % 2 == 1)
+  claim if result is some(values) { values == values_in(contents) }
   claim if result is some(values) {
     2 * values.size == contents.size and every at, value in values {
       Int(value).floor_mod(65_536) == contents[2 * at] + 256 * Int(contents[2 * at + 1])

@@ -4,6 +4,8 @@ import ./masks { Mask, ocean_in }
 import ./scanning { Longitude, Order }
 import ./smoothness { Degrees, Joins, grid_score }
 
+part proofs/readings
+
 pub type Margin = Degrees where it >= 0, "can't be negative"
 
 // `mask` is a position in the list of known masks. The lower the score, the smoother the reading.
@@ -21,6 +23,46 @@ pub spec fn Origin.explains(self, known: [Mask], starts: [Longitude], stored: [i
     and @order.is_allowed(mask, starts)
     and mask.outlines(@cells)
     and @order.scan(@cells, mask.width) == stored
+}
+
+pub fn choose(known: [Mask], starts: [Longitude], stored: [i16], margin: Margin) -> Verdict {
+  claim match result {
+    :clear(two) =>
+      two.are_best(known, starts, stored) and two.runner_up.score - two.best.score > margin
+    :too_close(two) =>
+      two.are_best(known, starts, stored) and two.runner_up.score - two.best.score <= margin
+    :no_mask_fits => every mask in known { ocean_in(mask.is_ocean) != stored.size }
+  }
+
+  prove every mask in known {
+    Order {
+      start: if starts.is_empty() { 0 } else { scanning.edge_at(starts[0], mask.width, :eastward) },
+    }.is_allowed(mask, starts)
+  }
+
+  tried = try_all(known, starts, stored)
+  prove every two: BestTwo {
+    if two.lead(tried) { two.are_best(known, starts, stored) }
+  } by {
+    leaders_are_best(two, tried, known, starts, stored)
+  }
+
+  decide(tried, margin)
+}
+
+// They're two different readings of the file, and however else it might have been made is no
+// smoother than the runner-up.
+pub spec fn BestTwo.are_best(self, known: [Mask], starts: [Longitude], stored: [i16]) -> Bool {
+  @best.is_sound(known, starts, stored)
+    and @runner_up.is_sound(known, starts, stored)
+    and not @best.stands_for(@runner_up.mask, @runner_up.order, known)
+    and @best.score <= @runner_up.score
+    and every origin: Origin {
+      if origin.explains(known, starts, stored)
+          and not @best.stands_for(origin.mask, origin.order, known) {
+        grid_score(known[origin.mask], origin.cells) >= @runner_up.score
+      }
+    }
 }
 
 pub fn try_all(known: [Mask], starts: [Longitude], stored: [i16]) -> List<Reading> {
@@ -142,7 +184,9 @@ pub fn BestTwo.gap(self) -> Degrees { @runner_up.score - @best.score }
 pub spec fn BestTwo.lead(self, tried: [Reading]) -> Bool {
   tried.has(@best)
     and tried.has(@runner_up)
+    and (@best != @runner_up or tried.count_of(@best) >= 2)
     and every reading in tried { reading.score >= @best.score }
+    and every reading in tried { reading == @best or reading.score >= @runner_up.score }
     and tried.count(reading => reading.score < @runner_up.score) <= 1
     and tried.count(reading => reading.score <= @runner_up.score) >= 2
 }

@@ -124,6 +124,38 @@ pub proof fn undoes_like_orders(order: Order, mask: Mask, values: [i16]) {
   }
 }
 
+pub proof fn is_only_grid(order: Order, grid: [i16?], mask: Mask) {
+  require order.start < mask.width and mask.outlines(grid)
+  claim every other: Order {
+    every cells: List<i16?> {
+      if other.start < mask.width
+          and order.is_like(other, mask)
+          and mask.outlines(cells)
+          and other.scan(cells, mask.width) == order.scan(grid, mask.width) {
+        cells == grid
+      }
+    }
+  } by {
+    like_orders_scan_alike(order, other, cells, mask)
+    only_one_grid_scans_to_a_file(order, cells, grid, mask)
+  }
+}
+
+pub proof fn scan_has_every_value(order: Order, cells: [i16?], mask: Mask) {
+  require order.start < mask.width and mask.outlines(cells)
+  claim order.scan(cells, mask.width).size == ocean_in(mask.is_ocean)
+
+  scan_is_pack(order, cells, mask.is_ocean, mask.width)
+  pack_loses_nothing(
+    order,
+    mask.is_ocean,
+    mask.width,
+    mask.height,
+    ocean_values(cells),
+    ocean_values(cells),
+  )
+}
+
 proof fn first_rows_scan_alike(a: Order, b: Order, cells: [i16?], mask: Mask, rows: Int) {
   require a.start < mask.width and b.start < mask.width and a.is_like(b, mask)
   require mask.outlines(cells) and 0 <= rows <= mask.height
