@@ -13,6 +13,24 @@ import ./scanning { Longitude }
 // No file is ever changed or removed, since the only way to write is to save under a new name.
 claim never uses files except [files.read, io.make_folders, io.lock, io.save_new]
 
+// A file is only ever examined with the masks, starts and margin that the user gave.
+claim before Search.examine(search, _) {
+  any cli.read<Options>(_, _, _, _, _) returned options {
+    search.starts == options.starts
+      and search.margin == options.margin
+      and any load_masks(folder) returned known {
+        folder == options.masks.path() and search.known == known
+      }
+  }
+}
+
+claim before restore_all(files, _, _) {
+  any cli.read<Options>(_, _, _, _, _) returned options { files == options.files }
+}
+
+// Nothing is saved but the grids and the report.
+claim never uses io.save_new except [restore_file, save_report]
+
 type Files = List<cli.File> where it.size > 0
 
 // Restores ocean-only temperature grids, working out each file's mask and scanning order.
@@ -58,29 +76,81 @@ fn run(options: Options) -> u8 {
 }
 
 fn restore_all(files: [cli.File], search: Search, out: Path) -> u8 {
+  // Each file is reported with its own outcome, and the report is only saved once it has them all.
+  claim before Report.add(_, name, outcome, known) {
+    last restore_file(file, _, _) returned found
+      and name == base_name(file)
+      and outcome == found
+      and known == search.known
+  }
+
+  claim before restore_file(file, _, _) { files.get(restore_file.calls.size) == file }
+  claim before save_report(_, _) { Report.add.calls.size == files.size }
+  claim if succeeds { save_report returned _ }
+
+  // The exit code is 0 only if every file was restored, and 2 if the old reader ever differed.
+  claim if succeeds {
+    (result == 0) == every restore_file(_, _, _) returned outcome { outcome is :restored(_, _) }
+  }
+
+  claim if succeeds {
+    (result == 2) == any restore_file(_, _, _) returned outcome {
+      outcome is :old_reader_differs(_) | :unreadable(_)
+    }
+  }
+
   io.make_folders("{out}/grids")
   var report = Report.new(), worst: u8 = 0
   for file in files {
     name = base_name(file)
-    outcome = search.examine(io.read(file.path())) catch io.Error(e) {
-      Outcome.unreadable("{e.unquoted()}")
-    }
-
-    if outcome is :restored(_, grid) {
-      io.save_new("{out}/grids/{name}.csv", reports.grid_csv(grid))
-    }
-
+    outcome = restore_file(file, search, out)
     report.add(name, outcome, search.known)
     worst = max(worst, exit_code(outcome))
     summary = "{name}: {reports.status(outcome)}: {reports.explain(outcome, search.known)}"
     Console.print(printf.replace_control_chars(summary))
   }
 
-  // The report comes last, so a folder that has one is complete.
+  save_report(report, out)
+  worst
+}
+
+fn restore_file(file: cli.File, search: Search, out: Path) -> Outcome {
+  // The outcome is what `examine` made of this file's bytes.
+  claim before Search.examine(_, contents) {
+    last io.read(path, _) returned bytes and path == file.path() and contents == bytes
+  }
+
+  claim if succeeds {
+    if result is :unreadable(_) {
+      io.read failed _
+    } else {
+      last Search.examine(_, _) returned outcome and outcome == result
+    }
+  }
+
+  // A grid is saved if the file was restored, and otherwise nothing is.
+  claim before io.save_new(path, text, _) {
+    last Search.examine(_, _) returned outcome
+      and outcome is :restored(_, grid)
+      and text == reports.grid_csv(grid)
+      and path == grid_path(file, out)
+  }
+
+  claim if succeeds and result is :restored(_, _) { io.save_new returned _ }
+
+  contents = io.read(file.path()) catch e { return :unreadable("{e.unquoted()}") }
+  outcome = search.examine(contents)
+  if outcome is :restored(_, grid) { io.save_new(grid_path(file, out), reports.grid_csv(grid)) }
+  outcome
+}
+
+fn grid_path(file: cli.File, out: Path) -> Path { "{out}/grids/{base_name(file)}.csv" }
+
+// The report comes last, so a folder that has one is complete.
+fn save_report(take report: Report, out: Path) {
   (all, undecided) = report.finish()
   io.save_new("{out}/undecided.csv", undecided)
   io.save_new("{out}/report.csv", all)
-  worst
 }
 
 fn exit_code(outcome: Outcome) -> u8 {
