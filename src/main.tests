@@ -129,6 +129,11 @@ test "a run that can't be done properly writes nothing" with scenarios {
     write_file("bare/.hidden", "")
     expect run_command("--masks bare --margin 0 --out out in/sea")
       == refusal("the --masks folder has no masks")
+    write_file("masks/torn", "")
+    expect run_command("{usual} in/sea") == refusal("mask torn: the mask's first line has no cells")
+    write_file("masks/torn", "...\n.o.")
+    expect run_command("{usual} in/sea")
+      == refusal("mask torn: line 2 has something other than # for land and . for ocean")
     write_file("masks/torn", "...\n..")
     expect run_command("{usual} in/sea") == refusal("mask torn: line 2 isn't as long as the first")
     expect read_file("out/report.csv") is none and read_file("in/report.csv") is none

@@ -25,6 +25,20 @@ pub InvalidMask is Shown {
 
 // Reads a map that has a line for each row, with # for land and . for ocean.
 pub fn Mask.parse(name: Str, text: Str) -> Mask {
+  // Every well-formed map is accepted, and its ocean is exactly where the dots are.
+  spec rows = text.lines()
+  claim succeeds
+    == (rows.size > 0 and rows[0].size > 0 and every row in rows {
+      row.size == rows[0].size and every symbol in row.bytes { symbol is '#' | '.' }
+    })
+
+  claim if succeeds {
+    result.name == name
+      and result.height == rows.size
+      and result.width == rows[0].size
+      and result.is_ocean == rows.flat_map(row => row.bytes.map(symbol => symbol == '.'))
+  }
+
   lines = text.lines()
   if lines.is_empty() or lines[0].is_empty() { fail InvalidMask.empty }
 
