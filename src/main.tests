@@ -1,6 +1,8 @@
 // These tests run the real main on a simulated machine.
 import glue
-import server/scenarios { CommandResult, check_concurrent, read_file, run_command, write_file }
+import server/scenarios {
+  CommandResult, check_concurrent, read_file, read_file_bytes, run_command, write_file,
+}
 import ./old_reader { Layout, OldReader }
 
 // The file "sea" is this grid, scanned northward, with each row going west from 180°.
@@ -146,6 +148,30 @@ test "a full disk is reported, and leaves no report" with scenarios {
     ran = run_command("{usual} in/sea")
     expect ran.exit_code == 2 and ran.stdout == "" and ran.stderr.starts_with("coastline: ")
     expect read_file("out/report.csv") is none
+  })
+}
+
+test "whatever fails, my files are kept, and a folder with a report is complete" with scenarios {
+  with_archive(() => {
+    mine = ["in/sea", "in/flat", "masks/1971", "masks/1985"]
+    originals = mine.map(path => read_file_bytes(path))
+    expect run_command("--masks masks --margin 0 --out whole in/sea in/flat").exit_code == 1
+
+    ran = simulate(() => run_command("{usual} in/sea in/flat"))
+    expect mine.map(path => read_file_bytes(path)) == originals
+    expect read_file("out/grids/flat.csv") is none
+    if read_file("out/grids/sea.csv") is some(grid) { expect grid == sea_grid }
+    if read_file("out/report.csv") is some(report) {
+      expect report.contains("\nsea,restored,") == (read_file("out/grids/sea.csv") is not none)
+      expect read_file("out/undecided.csv") is some(list) and list.contains("\nflat,")
+    }
+
+    expect ran.exit_code != 0
+    if ran.exit_code == 1 {
+      for name in ["report.csv", "undecided.csv", "grids/sea.csv"] {
+        expect read_file("out/{name}") == read_file("whole/{name}")
+      }
+    }
   })
 }
 
