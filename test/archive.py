@@ -55,5 +55,11 @@ for name, layout in layouts.items():
                 for cells in grids[name]]
     assert lines(f"grids/{name}.csv") == expected, f"the grid for {name} is wrong"
 
+    mask, rows, direction, start, score = (
+        row[f"runner_up_{column}"] for column in ("mask", "rows", "direction", "start", "score"))
+    rival = world.unpack(Path("in", name).read_bytes(), masks[mask], rows, direction, float(start))
+    for reported, grid in (row["score"], grids[name]), (score, rival):
+        assert abs(float(reported) - world.score(grid)) < 0.501e-6, row  # It's given to six places.
+
 assert [row["file"] for row in csv.DictReader(lines("undecided.csv"))] == list(undecidable)
 assert sorted(os.listdir("out/grids")) == [f"{name}.csv" for name in layouts]

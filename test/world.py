@@ -1,4 +1,4 @@
-"""A rough Earth at any resolution, with a packer that shares no code with the program."""
+"""A rough Earth at any resolution, with a packer and a score that share no code with the program."""
 import math
 import random
 import struct
@@ -70,3 +70,30 @@ def pack(grid, rows, direction, start_longitude):
 
 def mask_text(mask):
     return "".join("".join("." if is_ocean else "#" for is_ocean in row) + "\n" for row in mask)
+
+
+def unpack(contents, mask, rows, direction, start_longitude):
+    """Returns the grid that `pack` turns into these bytes."""
+    width, height = len(mask[0]), len(mask)
+    start = round(start_longitude * width / 360)
+    columns = [(start + step) % width for step in range(width)]
+    values = iter(struct.unpack(f"<{len(contents) // 2}h", contents))
+    grid = [[None] * width for _ in mask]
+    for row in range(height) if rows == "southward" else reversed(range(height)):
+        for column in columns if direction == "eastward" else reversed(columns):
+            if mask[row][column]:
+                grid[row][column] = next(values)
+    return grid
+
+
+def score(grid):
+    """Returns the score that README.md describes, unrounded, for a grid at least 3 cells wide."""
+    def steps_between(first, second):
+        return [a - b for a, b in zip(first, second) if a is not None and b is not None]
+
+    steps = [step for row in grid for step in steps_between(row, row[1:] + row[:1])]
+    for north, south in zip(grid, grid[1:]):
+        down = steps_between(north, south)
+        mean = sum(down) / len(down) if down else 0
+        steps += [step - mean for step in down]
+    return math.sqrt(math.fsum(step * step for step in steps) / len(steps)) / 100 if steps else 0
