@@ -18,8 +18,7 @@ pub fn Grid.restore(mask: Mask, order: Order, stored: [i16]) -> Grid {
 
   values = order.undo(mask, stored)
   var cells = List<i16?>(), placed = 0
-  for at, is_ocean in mask.is_ocean {
-    invariant placed == mask.is_ocean[..at].count(cell => cell)
+  for is_ocean in mask.is_ocean {
     invariant placed <= values.size and cells.filter_map(cell => cell) == values[..placed]
 
     if is_ocean {

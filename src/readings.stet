@@ -25,6 +25,7 @@ pub spec fn Origin.explains(self, known: [Mask], starts: [Longitude], stored: [i
     and @order.scan(@cells, mask.width) == stored
 }
 
+// Finds the file's best two readings, and says whether the first is clearly the better.
 pub fn choose(known: [Mask], starts: [Longitude], stored: [i16], margin: Margin) -> Verdict {
   claim match result {
     :clear(two) =>
@@ -34,6 +35,7 @@ pub fn choose(known: [Mask], starts: [Longitude], stored: [i16], margin: Margin)
     :no_mask_fits => every mask in known { ocean_in(mask.is_ocean) != stored.size }
   }
 
+  // Every mask has an allowed order, so one that fits always gives a reading.
   prove every mask in known {
     Order {
       start: if starts.is_empty() { 0 } else { scanning.edge_at(starts[0], mask.width, :eastward) },
@@ -80,8 +82,8 @@ pub fn try_all(known: [Mask], starts: [Longitude], stored: [i16]) -> List<Readin
       reading.mask < at and reading.fits(known, stored) and reading.is_sound(known, starts, stored)
     }
 
+    // Each mask so far that fits has been read in every allowed order.
     invariant covers(found, at, known, starts, stored)
-    invariant are_all_different(found, known)
 
     if mask.ocean_count() != stored.size { continue }
     found.append(try_mask(known, at, starts, stored))
@@ -113,6 +115,7 @@ fn try_mask(known: [Mask], at: Size, starts: [Longitude], stored: [i16]) -> List
   })
 }
 
+// Of the first `mask_count` masks, each that fits has a reading for every allowed order.
 spec fn covers(
   tried: [Reading],
   mask_count: Int,

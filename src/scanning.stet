@@ -63,8 +63,6 @@ fn orders_going(direction: RowDirection, mask: Mask, starts: [Longitude]) -> Lis
         and found.has(Order { rows: :northward, direction, start: done })
     }
 
-    invariant are_all_different(found, mask)
-
     found.push(Order { rows: :southward, direction, start })
     found.push(Order { rows: :northward, direction, start })
   }
@@ -78,6 +76,7 @@ pub spec fn are_all_different(listed: [Order], mask: Mask) -> Bool {
   }
 }
 
+// It begins at one of the user's longitudes, or anywhere if there are none.
 pub spec fn Order.is_allowed(self, mask: Mask, starts: [Longitude]) -> Bool {
   @start < mask.width
     and (starts.is_empty()

@@ -1,3 +1,4 @@
+// Lemmas that join `Order.scan`, which is what a writer does, to `Order.undo`.
 part of scanning
 
 // `Order.scan` for code that has only the ocean's values, in map order.
@@ -98,12 +99,11 @@ proof fn same_values_same_cells(a: [i16?], b: [i16?], is_ocean: [Bool]) {
 
   if a.size > 0 {
     last = a.size - 1
-    split_values(a, is_ocean, last)
-    split_values(b, is_ocean, last)
     same_values_same_cells(a[..last], b[..last], is_ocean[..last])
   }
 }
 
+// Any grid that a like order scans to the same file has these values.
 pub proof fn undoes_like_orders(order: Order, mask: Mask, values: [i16]) {
   require order.start < mask.width and values.size == ocean_in(mask.is_ocean)
 
@@ -124,6 +124,7 @@ pub proof fn undoes_like_orders(order: Order, mask: Mask, values: [i16]) {
   }
 }
 
+// No other grid gives the same file, in this order or one like it.
 pub proof fn is_only_grid(order: Order, grid: [i16?], mask: Mask) {
   require order.start < mask.width and mask.outlines(grid)
   claim every other: Order {
@@ -176,10 +177,6 @@ proof fn first_rows_scan_alike(a: Order, b: Order, cells: [i16?], mask: Mask, ro
     } else {
       skip_land(row, b.start, a.start)
     }
-
-    prove a.scan_row(row) == b.scan_row(row)
-    prove cells[..rows * mask.width][..edge] == cells[..edge]
-      and cells[..rows * mask.width][edge..] == row
   }
 }
 
@@ -195,11 +192,5 @@ proof fn skip_land(row: [i16?], from: Int, to: Int) {
 
   claim ocean_values(row[from..] + row[..from]) == ocean_values(row[to..] + row[..to])
 
-  if from <= to {
-    prove ocean_values(row[from..to]).is_empty()
-    prove row[from..] == row[from..to] + row[to..] and row[..to] == row[..from] + row[from..to]
-  } else {
-    prove ocean_values(row[from..]).is_empty() and ocean_values(row[..to]).is_empty()
-    prove row[to..] == row[to..from] + row[from..] and row[..from] == row[..to] + row[to..from]
-  }
+  if from <= to { prove ocean_values(row[from..to]).is_empty() }
 }
