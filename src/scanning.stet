@@ -107,6 +107,9 @@ pub spec fn edge_at(longitude: Longitude, width: Int, direction: RowDirection) -
 
 // Returns the degrees east at which each row's scan begins.
 pub fn Order.start_longitude(self, mask: Mask) -> Angle {
+  // It's the western edge of the column `start`, to the nearest millionth of a degree.
+  claim 2 * (result.units * mask.width - full_circle.units * @start).abs() <= mask.width
+
   (full_circle * @start).div(mask.width, :half_even)
 }
 
