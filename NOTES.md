@@ -10,8 +10,8 @@
 1. A mask is considered only when its ocean cell count equals the file's value count.
 2. Every stored value lands unchanged in exactly one ocean cell.
 3. When the best two readings score within my margin, the file is undecided, and I get no grid for it.
-4. The reading that's restored is the smoothest of those that were tried.
-5. Every grid that I get is the one that the old reader gives for the same mask and order.
+4. The reading that's restored is the smoothest of all that my masks and starts allow, and its grid and score are the ones for the mask and order that are reported.
+5. Every grid that I get is the one that the old reader gives for the same mask and order, with land in the same cells.
 6. None of my files is ever changed or removed.
 
 ## Other rules
@@ -23,4 +23,5 @@
 - Everything in the masks folder is a mask, unless its name starts with a dot. One that can't be read stops the run before anything is written.
 - Two input files with the same name, even in different folders, stop the run in the same way.
 - An input that can't be read, or that has an odd number of bytes, is listed as undecided, and the run goes on.
+- A grid that can't be saved, as when its name would be too long, stops the run and leaves no report. So does a crash of the old reader.
 - A second run into the same output folder waits for the first, and is then refused.

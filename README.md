@@ -33,12 +33,27 @@ A score is the root mean square of the temperature steps between ocean cells tha
 The smoothest reading is a best guess. With coarse or noisy grids, or masks that differ in only a few cells, a wrong one can lead narrowly, and the margin is what keeps it out. Leads tend to be thousandths or hundredths of a degree, so choose a margin by running a few files whose history you know. No margin helps if the true mask or start isn't among those you give, since a near miss can then win clearly.
 
 ## What's proved
-- A mask is considered only when its ocean cell count equals the file's value count.
-- In a restored grid, every stored value is unchanged and in exactly one ocean cell. Every ocean cell has a value, and no land cell does.
-- A reading is restored only if every other reading that was tried scores worse by more than the margin. Two readings are called too close only if they're the best two, and within the margin.
+These hold for any masks, options and file contents.
 
-**Checked on every run:** the old reader has to unpack the same grid, or the grid is withheld. The C code runs in a sandbox, and nothing is proved about it.
+- Every file in the masks folder is loaded, unless its name starts with a dot. A map is accepted exactly when it's a rectangle of `#` and `.`, and its ocean is where the dots are.
+- Each of your files is examined from its own bytes, with those masks and your starts and margin.
+- A mask is considered only when its ocean cell count equals the file's value count. Every mask that fits is read in every order that you allow.
+- In a restored grid, every stored value is unchanged and in exactly one ocean cell. Every ocean cell has a value, and no land cell does.
+- Scanning that grid in the winning order gives the file's values again, and no other grid on that mask does. The winning score is that grid's.
+- A file is restored only if every other mask, order and grid that could have made it scores worse by more than the margin. That's among the masks and starts that you gave. Starts with only land between them count as one, and are proved to give the same grid.
+- A file is undecided only if it can't be read, it has an odd number of bytes, no mask fits, its best two readings are within the margin, or the old reader differs.
+- A grid is saved for each restored file, and for no other. The report is saved only once it has been given every file's own outcome.
+
+The proofs stop at the score's formula and at the text that's written. They show that the right grid is scored and compared, and take the scoring code's number as it comes. They show that the right grid and outcome are handed over to be written, and not how those are spelled. They don't rule out a panic or running out of memory, and they can't show that the smoothest reading is the true one.
+
+**Checked on every run:** the old reader has to unpack the same grid, with land in the same cells, or the grid is withheld. It's proved that this check is made on the very grid that's saved, with the winning mask and order and the file's values. The C code runs in a sandbox, and nothing is proved about it.
 
 **Checked by the compiler:** files are only ever saved under new names, so none is changed or removed.
 
-**Only tested:** reading masks, that every fitting mask and order is tried, the scores, which ocean cell each value goes to, and writing the results out. test/archive.py, which needs Python, checks all of those on the built program at real size.
+**Only tested:**
+- The score's formula, against a plain version on small random grids, and against another in Python at real size.
+- The names and text of the output files, the messages, and reading the options.
+- The exit code. It's proved to be worked out from the outcomes, and only tested that the program exits with it.
+- That a kill, a power cut or a failing disk never leaves a wrong grid, or a report without its grids, and that two runs never mix in one folder.
+
+test/archive.py, which needs Python, runs the built program at real size, and checks its grids, its scores and its report.
