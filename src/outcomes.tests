@@ -1,6 +1,6 @@
 import ./old_reader { OldReader }
 import ./scanning { Order }
-import ./worlds { climate, continents, packed_climate }
+import ./worlds { climate, continents, drawn_mask, packed_climate }
 
 fn search(margin: Margin) -> Search {
   Search { known: [continents("early", 0)], starts: [], margin }
@@ -36,4 +36,12 @@ test "a grid is withheld if the old reader's differs in even one cell" {
 test "a mask with no neighboring ocean cells is never chosen" {
   known = ["..##\n.###", ".#.#\n#.##"].map(map => Mask.parse("m", map))
   expect Search { known, starts: [], margin: 0 }.examine([1, 0, 2, 0, 9, 0]) is :too_close(_)
+}
+
+// A test may only take so many steps, which is what this one is about.
+test "a small sea on a fine map of the globe doesn't take long" {
+  mask = drawn_mask("lake", 14_400, 40, (row, column) => not (row < 2 and 800 <= column < 803))
+  contents: List<u8> = [10, 0, 20, 0, 30, 0, 11, 0, 21, 0, 31, 0]
+  expect Search { known: [mask], starts: [], margin: 0 }.examine(contents) is :too_close(two)
+    and two.best.order == Order {}
 }
