@@ -1,5 +1,6 @@
 // A coastline mask says which cells of the globe are ocean. Cells are numbered in map order: the
 // rows go from north to south, and each runs east from 0° all the way round.
+import cost
 
 pub type Mask {
   pub readonly name: Text,
@@ -65,21 +66,34 @@ pub fn Mask.ocean_count(self) -> Size {
 // Returns how many ocean cells come before this cell in map order.
 pub fn Mask.ocean_before(self, cell: Int) -> Size { @running_counts[cell] }
 
-// Going east from this column and round the globe, returns the first that has any ocean in it.
-pub fn Mask.next_ocean_column(self, from: Int) -> Int? {
-  proved require 0 <= from < @width
-  claim @is_shore(from, result)
+// Returns each column's shore. Going east from that column and round the globe, it's the first
+// that has any ocean in it.
+pub fn Mask.shores(self) -> List<Int?> {
+  claim result.size == @width and every column, shore in result { @is_shore(column, shore) }
+  claim cost.steps() <= @is_ocean.size + 10 * @width
 
-  for step in 0..@width {
-    invariant @are_dry(from, min(from + step, @width)) and @are_dry(0, from + step - @width)
+  has_ocean = List.filled_by(@width, column => @has_ocean_in(column))
+  var shores = List<Int?>.filled(@width, none), shore: Int? = has_ocean.find(true)
+  for column in reverse 0..@width {
+    invariant @is_shore(column % @width, shore)
+    invariant every done in column..@width { @is_shore(done, shores[done]) }
 
-    column = (from + step) % @width
-    for row in 0..@height {
-      if @is_ocean[row * @width + column] { return column }
-    }
+    if has_ocean[column] { shore = column }
+    shores[column] = shore
   }
 
-  none
+  shores
+}
+
+fn Mask.has_ocean_in(self, column: Int) -> Bool {
+  proved require 0 <= column < @width
+  claim result == not @is_dry(column)
+
+  for row in 0..@height {
+    if @is_ocean[row * @width + column] { return true }
+  }
+
+  false
 }
 
 pub spec fn Mask.is_shore(self, from: Int, shore: Int?) -> Bool {

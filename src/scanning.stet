@@ -146,6 +146,7 @@ fn distinct_starts(mask: Mask, columns: [Int]) -> List<Int> {
     every i in 0..j { not mask.has_only_land_between(result[i], result[j]) }
   }
 
+  shores = mask.shores()
   var first_by_shore = Map<Int?, Int>()
   for at, column in columns {
     invariant every shore, kept in first_by_shore {
@@ -156,7 +157,7 @@ fn distinct_starts(mask: Mask, columns: [Int]) -> List<Int> {
       any kept in first_by_shore.values() { mask.has_only_land_between(kept, seen) }
     }
 
-    _ = first_by_shore.get_or_insert(mask.next_ocean_column(column), column)
+    _ = first_by_shore.get_or_insert(shores[column], column)
   }
 
   first_by_shore.values()
