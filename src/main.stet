@@ -53,6 +53,11 @@ Options is cli.Cli {
 const trouble: u8 = 2
 
 fn main() -> u8 {
+  // Options that can be read always lead to a run, and its exit code is the program's.
+  claim after cli.read<Options>(_, _, _, _, _) returned _ { run called }
+  claim every run(_) returned code { result == code }
+  claim if run failed _ { result == trouble }
+
   options = cli.read<Options>("coastline") catch e { return cli.report(e) }
   run(options) catch e {
     io.report(trouble, "coastline: {system.unquoted_line("{e}")}")
@@ -60,6 +65,9 @@ fn main() -> u8 {
 }
 
 fn run(options: Options) -> u8 {
+  // A run can't end well without going through all the files.
+  claim if succeeds { last restore_all(_, _, _) returned code and result == code }
+
   check_names(options.files)
   search = Search {
     known: load_masks(options.masks.path()),
@@ -86,6 +94,14 @@ fn restore_all(files: [cli.File], search: Search, out: Path) -> u8 {
 
   claim before restore_file(file, _, _) { files.get(restore_file.calls.size) == file }
   claim before save_report(_, _) { Report.add.calls.size == files.size }
+
+  // The report that's saved is the one that they were all added to.
+  claim before save_report(saved, _) {
+    Report.new.calls.size == 1
+      and (files.is_empty()
+        or last Report.add(filled, _, _, _) returned _ and identical(saved, filled))
+  }
+
   claim if succeeds { save_report returned _ }
 
   // The exit code is 0 only if every file was restored, and 2 if the old reader ever differed.
@@ -148,6 +164,15 @@ fn grid_path(file: cli.File, out: Path) -> Path { "{out}/grids/{base_name(file)}
 
 // The report comes last, so a folder that has one is complete.
 fn save_report(take report: Report, out: Path) {
+  // Both of this report's lists are saved, and the full one last.
+  claim before Report.finish(finished) { identical(finished, report) }
+  claim if succeeds {
+    last Report.finish(_) returned (all, undecided)
+      and io.save_new(_, undecided) returned _
+      and last io.save_new(_, text, _) returned _
+      and text == all
+  }
+
   (all, undecided) = report.finish()
   io.save_new("{out}/undecided.csv", undecided)
   io.save_new("{out}/report.csv", all)
