@@ -1,6 +1,5 @@
 // A coastline mask says which cells of the globe are ocean. Cells are numbered in map order: the
 // rows go from north to south, and each runs east from 0° all the way round.
-import cost
 
 pub type Mask {
   pub readonly name: Text,
@@ -70,7 +69,6 @@ pub fn Mask.ocean_before(self, cell: Int) -> Size { @running_counts[cell] }
 // that has any ocean in it.
 pub fn Mask.shores(self) -> List<Int?> {
   claim result.size == @width and every column, shore in result { @is_shore(column, shore) }
-  claim cost.steps() <= @is_ocean.size + 10 * @width
 
   has_ocean = List.filled_by(@width, column => @has_ocean_in(column))
   var shores = List<Int?>.filled(@width, none), shore: Int? = has_ocean.find(true)

@@ -1,5 +1,4 @@
 // The orders in which a writer could have scanned a mask's cells, and how to undo them.
-import cost
 import ./masks { Mask, ocean_values, ocean_in }
 
 part proofs/scanning
@@ -28,9 +27,6 @@ pub fn orders(mask: Mask, starts: [Longitude]) -> List<Order> {
 
   // None is listed twice, or it would tie with itself.
   claim are_all_different(result, mask)
-
-  // Listing them takes one pass over the map for each direction, however much of it is land.
-  claim cost.steps() <= 2 * mask.is_ocean.size + 100 * (mask.width + starts.size)
 
   orders_going(:eastward, mask, starts) + orders_going(:westward, mask, starts)
 }

@@ -1,3 +1,5 @@
+import ./worlds { drawn_mask }
+
 fn starts_tried(map: Str, starts: [Longitude], direction: RowDirection = :eastward) -> List<Int> {
   orders(Mask.parse("m", map), starts)
     .filter(order => order.rows is :southward and order.direction == direction)
@@ -33,4 +35,17 @@ test "a start's longitude names that start again" {
   mask = Mask.parse("m", ".......")
   order = Order { direction: each(RowDirection.all), start: each(0..7) }
   expect orders(mask, [order.start_longitude(mask)]).has(order)
+}
+
+// A test may only take so many steps, and going over the land again for each start exceeds them.
+test "orders are listed quickly, however much of the globe is land and wherever the sea is" {
+  width = 24_000
+  sea_width = each(0, 1, width / 2, width)
+  west = each(0, width / 3, width - 1)
+  mask = drawn_mask("sea", width, 40, (row, column) => {
+    row < 39 or (column - west).floor_mod(width) >= sea_width
+  })
+
+  // Each column of sea gives one start, and a globe with no sea has one too.
+  expect orders(mask, []).size == 4 * max(sea_width, 1)
 }
