@@ -21,7 +21,7 @@ The `--out` folder has to be new or empty. It gets:
 | undecided.csv | Each file that has no grid, and why |
 | report.csv | Every file, with its best two readings, their scores, and whether the old reader agreed. It's written last, so a run that left none didn't finish |
 
-The exit code is 0 if every file was restored, and 1 if some are undecided. It's 2 for a wrong option or mask, a file that can't be read or written, or a grid that differs from the old reader's.
+The exit code is 0 if every file was restored, and 1 if some are undecided. It's 2 for a wrong option or mask, a file that can't be read or written, or a grid that differs from the old reader's. It's 101 if the old reader crashes, or standard output can't be written.
 
 ## Inputs
 - **A mask** is a text map of the whole globe, with `#` for land and `.` for ocean. Its first line is the northernmost row, and its left edge is at 0°.
@@ -30,19 +30,25 @@ The exit code is 0 if every file was restored, and 1 if some are undecided. It's
 ## The score and the margin
 A score is the root mean square of the temperature steps between ocean cells that share an edge, in degrees, to six places. Lower is smoother. The mean step between two rows is taken off their north-south steps first, since the cooling toward the poles would drown the signs of a wrong reading.
 
-The smoothest reading is a best guess. With coarse or noisy grids, or masks that differ in only a few cells, a wrong one can lead narrowly, and the margin is what keeps it out. Leads tend to be thousandths or hundredths of a degree, so choose a margin by running a few files whose history you know. No margin helps if the true mask or start isn't among those you give, since a near miss can then win clearly.
+The smoothest reading is a best guess. With coarse or noisy grids, or masks that differ in only a few cells, a wrong one can lead narrowly, and the margin is what keeps it out. Leads tend to be thousandths or hundredths of a degree, so choose a margin by running a few files whose history you know.
+
+**No reading is too rough to be restored,** so compare the scores in report.csv with those of files you trust. A wrong reading can win clearly if:
+- the true mask or start isn't among those you give
+- the file has a marker for "not measured", such as -999, even just once
+- the file is big-endian, or isn't temperatures at all. Its score is then often over 100.
 
 ## What's proved
 These hold for any masks, options and file contents.
 
 - Every file in the masks folder is loaded, unless its name starts with a dot. A map is accepted exactly when it's a rectangle of `#` and `.`, and its ocean is where the dots are.
-- Each of your files is examined from its own bytes, with those masks and your starts and margin.
+- A run that finishes has gone through all your files. Each is examined from its own bytes, with those masks and your starts and margin.
 - A mask is considered only when its ocean cell count equals the file's value count. Every mask that fits is read in every order that you allow.
 - In a restored grid, every stored value is unchanged and in exactly one ocean cell. Every ocean cell has a value, and no land cell does.
 - Scanning that grid in the winning order gives the file's values again, and no other grid on that mask does. The winning score is that grid's.
 - A file is restored only if every other mask, order and grid that could have made it scores worse by more than the margin. That's among the masks and starts that you gave. Starts with only land between them count as one, and are proved to give the same grid.
 - A file is undecided only if it can't be read, it has an odd number of bytes, no mask fits, its best two readings are within the margin, or the old reader differs.
-- A grid is saved for each restored file, and for no other. The report is saved only once it has been given every file's own outcome.
+- A grid is saved for each restored file, and for no other. A run that finishes saves the report, and only once it has been given every file's own outcome.
+- A run that finishes exits with 0 exactly when every file was restored, and with 2 exactly when one couldn't be read or the old reader differed.
 
 The proofs stop at the score's formula and at the text that's written. They show that the right grid is scored and compared, and take the scoring code's number as it comes. They show that the right grid and outcome are handed over to be written, and not how those are spelled. They don't rule out a panic or running out of memory, and they can't show that the smoothest reading is the true one.
 
@@ -52,8 +58,9 @@ The proofs stop at the score's formula and at the text that's written. They show
 
 **Only tested:**
 - The score's formula, against a plain version on small random grids, and against another in Python at real size.
-- The names and text of the output files, the messages, and reading the options.
-- The exit code. It's proved to be worked out from the outcomes, and only tested that the program exits with it.
+- The names and text of the output files, the path that each mask is read from, the messages, and reading the options.
+- That a run finishes when nothing is wrong, and exits with 1 if some files are undecided.
+- That a mask which is nearly all land doesn't slow the search.
 - That a kill, a power cut or a failing disk never leaves a wrong grid, or a report without its grids, and that two runs never mix in one folder.
 
 test/archive.py, which needs Python, runs the built program at real size, and checks its grids, its scores and its report.
