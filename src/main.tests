@@ -41,6 +41,31 @@ fn with_archive(scene: fn()) {
   )
 }
 
+// Two masks with the same ocean count, and a file that was written with each.
+const early_map = "..##....\n.#......\n....#...\n##....#.\n"
+const late_map = "..##....\n..#.....\n....#...\n#.....##\n"
+const jan = "A0I0_0X0N0F0G0S0]0d0[0R0J0K0O0Y0b0a0U0O0[0e0k0e0Q0"
+const feb = `e0\0U0d0m0b0W0P0J0M0U0a0]0L0F0I0S0[0d0I0B0E0O0W0a0`
+const jan_restored = "jan: restored: 1971 (southward, eastward from 0E) leads by 0.017933\n"
+const feb_restored = "feb: restored: 1985 (northward, westward from 180E) leads by 0.007279\n"
+const monthly = "--masks m --margin 0.002 --out o"
+
+fn with_months(scene: fn()) {
+  scenarios.run(
+    main,
+    autostart: false,
+    files: [("m/1971", early_map), ("m/1985", late_map), ("jan", jan), ("feb", feb)],
+    scene,
+  )
+}
+
+// Returns the cells of this file's row in a report, after its name.
+fn row_of(name: Str, report: Str = "o/report.csv") -> List<Text> {
+  text = read_file(report) else panic("the run left no report")
+  row = text.lines().first_where(line => line.starts_with("{name},")) else panic("it has no row")
+  row.split(',').map(cell => Text(cell))[1..]
+}
+
 fn refusal(message: Str) -> CommandResult {
   CommandResult { exit_code: 2, stderr: "coastline: {message}\n" }
 }
@@ -139,6 +164,22 @@ test "a run that can't be done properly writes nothing" with scenarios {
     write_file("masks/torn", "...\n..")
     expect run_command("{usual} in/sea") == refusal("mask torn: line 2 isn't as long as the first")
     expect read_file("out/report.csv") is none and read_file("in/report.csv") is none
+  })
+}
+
+test "a name that's too long for a grid doesn't stop the other files" with scenarios {
+  with_months(() => {
+    long = "a".repeat(252)
+    write_file(long, jan)
+    expect run_command("{monthly} {long} feb jan") == CommandResult {
+      exit_code: 2,
+      stdout: "{long}: undecided: its grid can't be saved\n{feb_restored}{jan_restored}",
+      stderr: "coastline: \"o/grids/{long}.csv\": the path or the operation is invalid\n",
+    }
+
+    expect read_file("o/undecided.csv") == "file,reason\n{long},its grid can't be saved\n"
+    expect row_of(long)[..2] == ["undecided", "same"] and row_of(long)[2..] == row_of("jan")[2..]
+    expect read_file("o/grids/feb.csv") is not none
   })
 }
 
