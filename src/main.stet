@@ -104,6 +104,11 @@ fn restore_all(files: [cli.File], search: Search, out: Path) -> u8 {
 
   claim if succeeds { save_report returned _ }
 
+  // No file's trouble ends the run, unless it leaves a grid that would belie the report.
+  claim if fails {
+    io.make_folders failed _ or save_report failed _ or io.remove failed _
+  }
+
   // The exit code is 0 only if every file was restored, and 2 if the old reader ever differed.
   claim if succeeds {
     (result == 0) == every restore_file(_, _, _) returned outcome { outcome is :restored(_, _) }

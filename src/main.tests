@@ -183,6 +183,42 @@ test "a name that's too long for a grid doesn't stop the other files" with scena
   })
 }
 
+test "whichever call to the disk fails, a grid's trouble is only its own" with scenarios {
+  with_months(() => {
+    expect run_command("--masks m --margin 0.002 --out whole jan feb").exit_code == 0
+    var call = 0, unsaved = 0
+    loop {
+      scenarios.main_host().edit_disk(disk => { disk.failing_calls = [call] })
+      out = "o{call}"
+      call += 1
+      ran = run_command("--masks m --margin 0.002 --out {out} jan feb")
+      was_failed = scenarios.main_host().edit_disk(disk => disk.failing_calls.is_empty())
+      if not was_failed {
+        expect unsaved > 0
+        return
+      }
+
+      if read_file("{out}/report.csv") is none {
+        // Only the masks, the output folder and the reports are needed by every file.
+        expect ran.exit_code == 2 and not ran.stderr.contains("{out}/grids/")
+        continue
+      }
+
+      for name in ["jan", "feb"] {
+        row = row_of(name, "{out}/report.csv")
+        grid = read_file("{out}/grids/{name}.csv")
+        expect grid == if row[0] == "restored" { read_file("whole/grids/{name}.csv") } else { none }
+        if ran.stderr.contains("{out}/grids/{name}.csv") {
+          unsaved += 1
+          expect row_of(name, "{out}/undecided.csv") == ["its grid can't be saved"]
+          expect row[..2] == ["undecided", "same"] and ran.exit_code == 2
+          expect row[2..] == row_of(name, "whole/report.csv")[2..]
+        }
+      }
+    }
+  })
+}
+
 test "a full disk is reported, and leaves no report" with scenarios {
   with_archive(() => {
     scenarios.set_disk_fault(:full)
