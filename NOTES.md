@@ -7,7 +7,6 @@
 - **Is any score too rough to accept?** SPEC.md sets none, so even random bytes are restored if their count fits a mask. A limit on the best score would catch those and big-endian files, but perhaps not a near miss of the mask.
 - **Should two copies of one mask count as one?** They count as two, as when a year's mask didn't change. So every file that fits them ties and is undecided, though both give the same grid.
 - **Do files in different folders share names,** as 1971/jan and 1972/jan would? A grid is named after its file alone, so they need separate runs.
-- **Should one file's trouble stop the rest?** A grid that can't be saved, or a crash of the old reader, ends the run, and there's no way to resume it. The file could be listed as undecided instead.
 - **What does the old reader know?** It can't guess, so it's told the mask and order that won. Its agreement shows that the values were placed as it would place them, not that the guess is right.
 
 ## Rules that always hold
@@ -17,6 +16,7 @@
 4. The reading that's restored is the smoothest of all that my masks and starts allow, and its grid and score are the ones for the mask and order that are reported.
 5. Every grid that I get is the one that the old reader gives for the same mask and order, with land in the same cells.
 6. None of my files is ever changed or removed.
+7. No file is reported as restored unless its grid was saved.
 
 ## Other rules
 - A gap of exactly the margin counts as within it, so a tie is undecided even with a margin of 0. The gap is between the scores as they're reported.
@@ -27,5 +27,7 @@
 - Two input files with the same name, even in different folders, stop the run in the same way.
 - An input that can't be read, or that has an odd number of bytes, is listed as undecided, and the run goes on.
 - The reports are UTF-8. If a name isn't, they show a private-use character for each stray byte, and its grid keeps the name as it was.
-- A grid that can't be saved, as when its name would be too long, stops the run and leaves no report. So does a crash of the old reader.
+- A file whose grid can't be saved, as when its name would be too long, is undecided, with no grid. The cause goes to standard error, its row in report.csv keeps both readings and `same`, and the run goes on.
+- If the disk fails after a grid has its name, that grid is removed. If it can't be removed either, the run ends with no report, since the report would be untrue.
+- A crash of the old reader ends the run, and so does a report that can't be saved, or an output folder or its grids/ that can't be made.
 - A second run into the same output folder waits for the first, and is then refused.

@@ -46,21 +46,24 @@ These hold for any masks, options and file contents.
 - In a restored grid, every stored value is unchanged and in exactly one ocean cell. Every ocean cell has a value, and no land cell does.
 - Scanning that grid in the winning order gives the file's values again, and no other grid on that mask does. The winning score is that grid's.
 - A file is restored only if every other mask, order and grid that could have made it scores worse by more than the margin. That's among the masks and starts that you gave. Starts with only land between them count as one, and are proved to give the same grid.
-- A file is undecided only if it can't be read, it has an odd number of bytes, no mask fits, its best two readings are within the margin, or the old reader differs.
-- A grid is saved for each restored file, and for no other. A run that finishes saves the report, and only once it has been given every file's own outcome.
-- A run that finishes exits with 0 exactly when every file was restored, and with 2 exactly when one couldn't be read or the old reader differed.
+- A file is undecided only if it can't be read, it has an odd number of bytes, no mask fits, its best two readings are within the margin, the old reader differs, or its grid can't be saved.
+- A file is reported as restored only once its grid is saved, and a grid is only ever saved for a file that passed every check.
+- A file that can't be read, or whose grid can't be saved, doesn't end the run, unless what the failed save left can't be removed.
+- A run that finishes saves the report, and only once it has been given every file's own outcome.
+- A run that finishes exits with 0 exactly when every file was restored, and with 2 exactly when one couldn't be read, its grid couldn't be saved, or the old reader differed.
 
 The proofs stop at the score's formula and at the text that's written. They show that the right grid is scored and compared, and take the scoring code's number as it comes. They show that the right grid and outcome are handed over to be written, and not how those are spelled. They don't rule out a panic or running out of memory, and they can't show that the smoothest reading is the true one.
 
 **Checked on every run:** the old reader has to unpack the same grid, with land in the same cells, or the grid is withheld. It's proved that this check is made on the very grid that's saved, with the winning mask and order and the file's values. The C code runs in a sandbox, and nothing is proved about it.
 
-**Checked by the compiler:** files are only ever saved under new names, so none is changed or removed.
+**Your files are kept.** The compiler checks that files are only ever saved under new names. It's proved that the only thing ever removed is a grid whose save has just failed, under a name that was free before it.
 
 **Only tested:**
 - The score's formula, against a plain version on small random grids, and against another in Python at real size.
 - The names and text of the output files, the path that each mask is read from, the messages, and reading the options.
 - That a run finishes when nothing is wrong, and exits with 1 if some files are undecided.
 - That a mask which is nearly all land doesn't slow the search.
+- That a failed save leaves no grid.
 - That a kill, a power cut or a failing disk never leaves a wrong grid, or a report without its grids, and that two runs never mix in one folder.
 
 test/archive.py, which needs Python, runs the built program at real size, and checks its grids, its scores and its report.

@@ -10,8 +10,10 @@ import ./readings { Margin }
 import ./reports { Report }
 import ./scanning { Longitude }
 
-// No file is ever changed or removed, since the only way to write is to save under a new name.
-claim never uses files except [files.read, io.make_folders, io.lock, io.save_new]
+// None of the user's files is ever changed or removed. The only way to write is to save under a new
+// name, and the only thing that's removed is what a failed save of a grid left.
+claim never uses files except [files.read, io.make_folders, io.lock, io.save_new, io.remove]
+claim never uses io.remove except [save_grid]
 
 // A file is only ever examined with the masks, starts and margin that the user gave.
 claim before Search.examine(search, _) {
@@ -29,7 +31,7 @@ claim before restore_all(files, _, _) {
 }
 
 // Nothing is saved but the grids and the report.
-claim never uses io.save_new except [restore_file, save_report]
+claim never uses io.save_new except [save_grid, save_report]
 
 type Files = List<cli.File> where it.size > 0
 
@@ -109,14 +111,15 @@ fn restore_all(files: [cli.File], search: Search, out: Path) -> u8 {
     io.make_folders failed _ or save_report failed _ or io.remove failed _
   }
 
-  // The exit code is 0 only if every file was restored, and 2 if the old reader ever differed.
+  // The exit code is 0 only if every file was restored, and 2 if one couldn't be read or saved, or
+  // the old reader differed.
   claim if succeeds {
     (result == 0) == every restore_file(_, _, _) returned outcome { outcome is :restored(_, _) }
   }
 
   claim if succeeds {
     (result == 2) == any restore_file(_, _, _) returned outcome {
-      outcome is :old_reader_differs(_) | :unreadable(_)
+      outcome is :old_reader_differs(_) | :unreadable(_) | :unsaved(_)
     }
   }
 
@@ -142,27 +145,60 @@ fn restore_file(file: cli.File, search: Search, out: Path) -> Outcome {
   }
 
   claim if succeeds {
-    if result is :unreadable(_) {
-      io.read failed _
-    } else {
-      last Search.examine(_, _) returned outcome and outcome == result
+    match result {
+      :unreadable(_) => io.read failed _
+      :unsaved(two) => save_grid returned false
+        and last Search.examine(_, _) returned :restored(found, _)
+        and found == two
+      else => last Search.examine(_, _) returned outcome and outcome == result
     }
   }
 
-  // A grid is saved if the file was restored, and otherwise nothing is.
-  claim before io.save_new(path, text, _) {
+  // A file is only restored once its grid is saved, and nothing else is saved.
+  claim before save_grid(path, text) {
     last Search.examine(_, _) returned outcome
       and outcome is :restored(_, grid)
       and text == reports.grid_csv(grid)
       and path == grid_path(file, out)
   }
 
-  claim if succeeds and result is :restored(_, _) { io.save_new returned _ }
+  claim if succeeds and result is :restored(_, _) { save_grid returned true }
 
   contents = io.read(file.path()) catch e { return :unreadable("{e.unquoted()}") }
   outcome = search.examine(contents)
-  if outcome is :restored(_, grid) { io.save_new(grid_path(file, out), reports.grid_csv(grid)) }
-  outcome
+  :restored(two, grid) = outcome else return outcome
+  if save_grid(grid_path(file, out), reports.grid_csv(grid)) { outcome } else { :unsaved(two) }
+}
+
+// Returns false if the grid can't be saved, once it has logged why and made sure that none is left.
+fn save_grid(path: Path, text: Str) -> Bool {
+  claim before io.save_new(saved, bytes, _) { saved == path and bytes == text }
+  claim if succeeds { result == io.save_new returned _ }
+
+  // Only the grid's own name is removed, and only if nothing had that name before the save failed.
+  claim before io.remove(removed, _) {
+    removed == path and io.exists(path) returned false and io.save_new failed _
+  }
+
+  var was_free = false
+  {
+    was_free = not io.exists(path)
+    io.save_new(path, text)
+  } catch e {
+    Log.line("coastline: {system.unquoted_line("{e}")}")
+
+    // A disk can fail after the grid has its name. But if the disk ignores case, a name that was
+    // already taken is another file's grid.
+    if was_free and e.reason is not :exists {
+      io.remove(path) catch stuck {
+        if io.exists(path) { fail stuck }
+      }
+    }
+
+    return false
+  }
+
+  true
 }
 
 fn grid_path(file: cli.File, out: Path) -> Path { "{out}/grids/{base_name(file)}.csv" }
@@ -187,7 +223,7 @@ fn exit_code(outcome: Outcome) -> u8 {
   match outcome {
     :restored(_, _) => 0
     :too_close(_) | :no_mask_fits(_) | :odd_size => 1
-    :old_reader_differs(_) | :unreadable(_) => trouble
+    :old_reader_differs(_) | :unreadable(_) | :unsaved(_) => trouble
   }
 }
 

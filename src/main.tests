@@ -183,47 +183,91 @@ test "a name that's too long for a grid doesn't stop the other files" with scena
   })
 }
 
+// Runs the command once for each call that it makes to the disk, with that call failing and as many
+// of the next as `more`. `check` gets each run's output folder and result.
+fn fail_each_disk_call(files: Str, more: Int, check: fn(Str, CommandResult)) {
+  var call = 0
+  loop {
+    scenarios.main_host().edit_disk(disk => { disk.failing_calls = [call] + List.filled(more, 0) })
+    ran = run_command("--masks m --margin 0.002 --out o{call} {files}")
+    if scenarios.main_host().edit_disk(disk => disk.failing_calls.size > more) { return }
+    check("o{call}", ran)
+    call += 1
+  }
+}
+
 test "whichever call to the disk fails, a grid's trouble is only its own" with scenarios {
   with_months(() => {
-    expect run_command("--masks m --margin 0.002 --out whole jan feb").exit_code == 0
-    var call = 0, unsaved = 0
-    loop {
-      scenarios.main_host().edit_disk(disk => { disk.failing_calls = [call] })
-      out = "o{call}"
-      call += 1
-      ran = run_command("--masks m --margin 0.002 --out {out} jan feb")
-      was_failed = scenarios.main_host().edit_disk(disk => disk.failing_calls.is_empty())
-      if not was_failed {
-        expect unsaved > 0
-        return
-      }
-
+    expect run_command("{monthly} jan feb").exit_code == 0
+    var unsaved = 0
+    fail_each_disk_call("jan feb", more: 0, (out, ran) => {
       if read_file("{out}/report.csv") is none {
         // Only the masks, the output folder and the reports are needed by every file.
         expect ran.exit_code == 2 and not ran.stderr.contains("{out}/grids/")
-        continue
+        return
       }
 
       for name in ["jan", "feb"] {
         row = row_of(name, "{out}/report.csv")
         grid = read_file("{out}/grids/{name}.csv")
-        expect grid == if row[0] == "restored" { read_file("whole/grids/{name}.csv") } else { none }
+        expect grid == if row[0] == "restored" { read_file("o/grids/{name}.csv") } else { none }
         if ran.stderr.contains("{out}/grids/{name}.csv") {
           unsaved += 1
           expect row_of(name, "{out}/undecided.csv") == ["its grid can't be saved"]
           expect row[..2] == ["undecided", "same"] and ran.exit_code == 2
-          expect row[2..] == row_of(name, "whole/report.csv")[2..]
+          expect row[2..] == row_of(name)[2..]
         }
       }
-    }
+    })
+
+    expect unsaved > 0
+  })
+}
+
+test "a grid that can be neither saved nor removed leaves no report to belie" with scenarios {
+  with_months(() => {
+    var stuck = 0
+    fail_each_disk_call("jan", more: 1, (out, ran) => {
+      has_grid = read_file("{out}/grids/jan.csv") is not none
+      if read_file("{out}/report.csv") is some(report) {
+        expect report.contains("\njan,restored,") == has_grid
+      } else {
+        expect ran.exit_code == 2
+        if has_grid and ran.stdout == "" { stuck += 1 }
+      }
+    })
+
+    expect stuck > 0
+  })
+}
+
+test "on a disk that ignores case, a name that's taken never costs a grid" with scenarios {
+  with_months(() => {
+    write_file("in/JAN", feb)
+    scenarios.main_host().edit_disk(disk => { disk.ignores_case = true })
+    whole = run_command("{monthly} jan in/JAN")
+    expect whole.exit_code == 2
+    expect whole.stdout == "{jan_restored}JAN: undecided: its grid can't be saved\n"
+    grid = read_file("o/grids/jan.csv") else panic("jan lost its grid")
+    fail_each_disk_call("jan in/JAN", more: 0, (out, ran) => {
+      if ran.stdout.starts_with(jan_restored) { expect read_file("{out}/grids/jan.csv") == grid }
+    })
   })
 }
 
 test "a full disk is reported, and leaves no report" with scenarios {
   with_archive(() => {
     scenarios.set_disk_fault(:full)
-    ran = run_command("{usual} in/sea")
-    expect ran.exit_code == 2 and ran.stdout == "" and ran.stderr.starts_with("coastline: ")
+    expect run_command("{usual} in/sea") == CommandResult {
+      exit_code: 2,
+      stdout: "sea: undecided: its grid can't be saved\n",
+      stderr: """
+        coastline: "out/grids/sea.csv": the disk is full
+        coastline: "out/undecided.csv": the disk is full
+
+        """,
+    }
+
     expect read_file("out/report.csv") is none
   })
 }

@@ -14,6 +14,7 @@ pub type Outcome =
   | odd_size
   | old_reader_differs(BestTwo)
   | unreadable(reason: Text)
+  | unsaved(BestTwo)
 
 pub fn Search.examine(self, contents: [u8]) -> Outcome {
   spec stored = values_in(contents)
@@ -58,7 +59,7 @@ pub fn Search.examine(self, contents: [u8]) -> Outcome {
     :no_mask_fits(count) => count == stored.size
       and every mask in @known { ocean_in(mask.is_ocean) != count }
     :odd_size => true
-    :unreadable(_) => false
+    :unreadable(_) | :unsaved(_) => false
   }
 
   values = stored_values(contents) else return :odd_size

@@ -23,7 +23,7 @@ pub fn Report.new() -> Report {
 
 pub fn Report.add(edit self, name: Str, outcome: Outcome, known: [Mask]) {
   (old_reader, two): (Str, BestTwo?) = match outcome {
-    :restored(two, _) => ("same", two)
+    :restored(two, _) | :unsaved(two) => ("same", two)
     :old_reader_differs(two) => ("differs", two)
     :too_close(two) => ("", two)
     :no_mask_fits(_) | :odd_size | :unreadable(_) => ("", none)
@@ -52,6 +52,7 @@ pub fn explain(outcome: Outcome, known: [Mask]) -> Text {
     :odd_size => "the file ends in the middle of a value"
     :old_reader_differs(two) => "the old reader gives another grid for {describe(two.best, known)}"
     :unreadable(reason) => reason
+    :unsaved(_) => "its grid can't be saved"
   }
 }
 
