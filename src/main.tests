@@ -102,6 +102,15 @@ test "a wide margin leaves a file undecided" with scenarios {
   })
 }
 
+test "copies of a mask are one mask, however their lines end" with scenarios {
+  with_months(() => {
+    write_file("m/1972", early_map)
+    write_file("m/1984", late_map.trim_end())
+    expect run_command("{monthly} jan feb")
+      == CommandResult { stdout: jan_restored + feb_restored.replace("1985", "1984") }
+  })
+}
+
 // Unpacks as the C code does, but gets the first cell of a northward file wrong.
 type FaultyReader {}
 
