@@ -26,6 +26,9 @@ claim before Search.examine(search, _) {
   }
 }
 
+// No mask is ever its own rival.
+claim before Search.examine(search, _) { masks.are_all_different(search.known) }
+
 claim before restore_all(files, _, _) {
   any cli.read<Options>(_, _, _, _, _) returned options { files == options.files }
 }

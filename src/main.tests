@@ -111,6 +111,36 @@ test "copies of a mask are one mask, however their lines end" with scenarios {
   })
 }
 
+// The third has the first's cells in rows of another width, and the fourth has one more of land.
+const some_maps: List<Text> = [
+  early_map,
+  late_map,
+  "..##.....#......\n....#...##....#.\n",
+  "#.##....\n.#......\n....#...\n##....#.\n",
+]
+
+// These are in the order of their bytes. The fourth is the one byte 0x80, which isn't UTF-8.
+const some_names: List<Text> = ["10", "9", "Z", "\u{10FE80}", "é"]
+
+type MapChoice = Int where 0 <= it < some_maps.size
+
+test "a run goes as if each mask's copies under later names weren't there" (maps: [MapChoice; 5])
+    with scenarios {
+  with_months(() => {
+    for at, name in some_names {
+      write_file("all/{name}", some_maps[maps[at]])
+      if not maps[..at].has(maps[at]) { write_file("firsts/{name}", some_maps[maps[at]]) }
+    }
+
+    write_file("short", jan[2..])
+    expect run_command("--masks all --margin 0.002 --out a jan feb short")
+      == run_command("--masks firsts --margin 0.002 --out b jan feb short")
+    for name in ["report.csv", "grids/jan.csv", "grids/feb.csv", "grids/short.csv"] {
+      expect read_file("a/{name}") == read_file("b/{name}")
+    }
+  })
+}
+
 // Unpacks as the C code does, but gets the first cell of a northward file wrong.
 type FaultyReader {}
 

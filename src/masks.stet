@@ -119,6 +119,17 @@ pub spec fn Mask.has_only_land_between(self, a: Int, b: Int) -> Bool {
   @is_dry_eastward(a, b) or @is_dry_eastward(b, a)
 }
 
+// They have the same width and height, with land in the same cells, so they're one mask.
+pub spec fn Mask.is_like(self, other: Mask) -> Bool {
+  @width == other.width and @height == other.height and @is_ocean == other.is_ocean
+}
+
+pub spec fn are_all_different(known: [Mask]) -> Bool {
+  every j in 0..known.size {
+    every i in 0..j { not known[i].is_like(known[j]) }
+  }
+}
+
 // Every ocean cell has a value, and no land cell does.
 pub spec fn Mask.outlines(self, cells: [i16?]) -> Bool {
   cells.map(cell => cell is not none) == @is_ocean
