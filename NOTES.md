@@ -5,7 +5,6 @@
 - **Did any value mean "not measured"?** None is taken to. A marker such as -32768 or -999 is restored unchanged, but scored as a temperature, and a single one can make a wrong reading win. If there was a marker, the score should leave it out.
 - **Could a file's mask have been lost?** Readings are only ranked against each other. If the true mask is missing and another has the same ocean count, or `--start` leaves out the true start, a wrong reading can win clearly and be restored.
 - **Is any score too rough to accept?** SPEC.md sets none, so even random bytes are restored if their count fits a mask. A limit on the best score would catch those and big-endian files, but perhaps not a near miss of the mask.
-- **Should two copies of one mask count as one?** They count as two, as when a year's mask didn't change. So every file that fits them ties and is undecided, though both give the same grid.
 - **Do files in different folders share names,** as 1971/jan and 1972/jan would? A grid is named after its file alone, so they need separate runs.
 - **What does the old reader know?** It can't guess, so it's told the mask and order that won. Its agreement shows that the values were placed as it would place them, not that the guess is right.
 
@@ -17,6 +16,7 @@
 5. Every grid that I get is the one that the old reader gives for the same mask and order, with land in the same cells.
 6. None of my files is ever changed or removed.
 7. No file is reported as restored unless its grid was saved.
+8. A copy of a mask never changes which files are restored, or their grids.
 
 ## Other rules
 - A gap of exactly the margin counts as within it, so a tie is undecided even with a margin of 0. The gap is between the scores as they're reported.

@@ -24,7 +24,7 @@ The `--out` folder has to be new or empty. It gets:
 The exit code is 0 if every file was restored, and 1 if some are undecided. It's 2 for a wrong option or mask, a file that can't be read or written, or a grid that differs from the old reader's. It's 101 if the old reader crashes, or standard output can't be written.
 
 ## Inputs
-- **A mask** is a text map of the whole globe, with `#` for land and `.` for ocean. Its first line is the northernmost row, and its left edge is at 0°.
+- **A mask** is a text map of the whole globe, with `#` for land and `.` for ocean. Its first line is the northernmost row, and its left edge is at 0°. Masks of the same width and height, with land in the same cells, are one mask, reported under the name that comes first by bytes.
 - **A data file** is a list of little-endian, signed 16-bit numbers, in hundredths of a degree.
 
 ## The score and the margin
@@ -41,6 +41,7 @@ The smoothest reading is a best guess. With coarse or noisy grids, or masks that
 These hold for any masks, options and file contents.
 
 - Every file in the masks folder is loaded, unless its name starts with a dot. A map is accepted exactly when it's a rectangle of `#` and `.`, and its ocean is where the dots are.
+- Copies of a mask are tried as one, under the first of their names. A mask that differs in any cell, or in its shape, is kept.
 - A run that finishes has gone through all your files. Each is examined from its own bytes, with those masks and your starts and margin.
 - A mask is considered only when its ocean cell count equals the file's value count. Every mask that fits is read in every order that you allow.
 - In a restored grid, every stored value is unchanged and in exactly one ocean cell. Every ocean cell has a value, and no land cell does.

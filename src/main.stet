@@ -21,7 +21,7 @@ claim before Search.examine(search, _) {
     search.starts == options.starts
       and search.margin == options.margin
       and any load_masks(folder) returned known {
-        folder == options.masks.path() and search.known == known
+        folder == options.masks.path() and search.known == masks.without_copies(known)
       }
   }
 }
@@ -75,7 +75,7 @@ fn run(options: Options) -> u8 {
 
   check_names(options.files)
   search = Search {
-    known: load_masks(options.masks.path()),
+    known: masks.without_copies(load_masks(options.masks.path())),
     starts: options.starts,
     margin: options.margin,
   }

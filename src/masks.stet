@@ -1,5 +1,6 @@
 // A coastline mask says which cells of the globe are ocean. Cells are numbered in map order: the
 // rows go from north to south, and each runs east from 0° all the way round.
+import system
 
 pub type Mask {
   pub readonly name: Text,
@@ -55,6 +56,45 @@ pub fn Mask.parse(name: Str, text: Str) -> Mask {
 
   Mask { name, width, height: lines.size, running_counts: count_along(is_ocean), is_ocean }
 }
+
+// Keeps one of each set of masks that are alike.
+pub fn without_copies(take all: List<Mask>) -> List<Mask> {
+  claim are_all_different(result) and every kept in result { (old all).has(kept) }
+
+  // No coastline is lost, and each goes by the first of its names.
+  claim every mask in old all {
+    any kept in result {
+      kept.is_like(mask) and kept.name_bytes() <= mask.name_bytes()
+    }
+  }
+
+  var distinct = List<Mask>()
+  for at, mask in take all {
+    invariant are_all_different(distinct) and every kept in distinct { (old all).has(kept) }
+    invariant every done in (old all)[..at] {
+      any kept in distinct {
+        kept.is_like(done) and kept.name_bytes() <= done.name_bytes()
+      }
+    }
+
+    match distinct.find_where(kept => kept.has_coast_of(mask)) {
+      some(twin) => if mask.name_bytes() < distinct[twin].name_bytes() { distinct[twin] = mask }
+      none => distinct.push(mask)
+    }
+  }
+
+  distinct
+}
+
+// Most masks differ in their counts, which saves comparing their cells.
+fn Mask.has_coast_of(self, other: Mask) -> Bool {
+  claim result == @is_like(other)
+
+  @ocean_count() == other.ocean_count() and @width == other.width and @is_ocean == other.is_ocean
+}
+
+// A name that isn't UTF-8 has stand-in characters, which sort differently from its bytes.
+fn Mask.name_bytes(self) -> List<u8> { system.raw_name_bytes(@name) }
 
 pub fn Mask.ocean_count(self) -> Size {
   claim result == @is_ocean.count(is_ocean => is_ocean)
