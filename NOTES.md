@@ -1,12 +1,7 @@
 # Notes
 
 ## Open questions
-- **What do the institute's files look like?** SPEC.md gives no format and no sample. A value is taken to be a little-endian 16-bit count of hundredths of a degree, and a mask to be a text map that goes all the way round the globe. Nothing notices if that's wrong: a big-endian file is usually restored, as nonsense.
-- **Did any value mean "not measured"?** None is taken to. A marker such as -32768 or -999 is restored unchanged, but scored as a temperature, and a single one can make a wrong reading win. If there was a marker, the score should leave it out.
-- **Could a file's mask have been lost?** Readings are only ranked against each other. If the true mask is missing and another has the same ocean count, or `--start` leaves out the true start, a wrong reading can win clearly and be restored.
-- **Is any score too rough to accept?** SPEC.md sets none, so even random bytes are restored if their count fits a mask. A limit on the best score would catch those and big-endian files, but perhaps not a near miss of the mask.
-- **Do files in different folders share names,** as 1971/jan and 1972/jan would? A grid is named after its file alone, so they need separate runs.
-- **What does the old reader know?** It can't guess, so it's told the mask and order that won. Its agreement shows that the values were placed as it would place them, not that the guess is right.
+None.
 
 ## Rules that always hold
 1. A mask is considered only when its ocean cell count equals the file's value count.
@@ -15,11 +10,16 @@
 4. The reading that's restored is the smoothest of all that my masks and starts allow, and its grid and score are the ones for the mask and order that are reported.
 5. Every grid that I get is the one that the old reader gives for the same mask and order, with land in the same cells.
 6. None of my files is ever changed or removed.
-7. No file is reported as restored unless its grid was saved.
+7. No file is reported as restored unless its grid was saved and its score is within my limit.
 8. A copy of a mask never changes which files are restored, or their grids.
+9. Which number stands for "not measured" makes no difference. If I replace a file's marker with a number that's not in the file, and name that instead, its scores and its status are the same.
 
 ## Other rules
 - A gap of exactly the margin counts as within it, so a tie is undecided even with a margin of 0. The gap is between the scores as they're reported.
+- A best score of exactly `--max-score` passes, as it's reported. One above it is undecided for that reason, even if the runner-up is within the margin.
+- A reading that has no steps left scores 0, and is ranked like any other. If it leads by more than the margin, the reason is `too few measured cells touch`, and otherwise it's the margin's.
+- A file that's over the limit, or has too few measured cells that touch, gets no grid. Its row in report.csv has both readings, and old_reader is empty.
+- A bad value for an option stops the run before anything is written, and the message names the option.
 - A start is the edge between two columns. `--start` takes -360 to 360 and means each mask's nearest edge. From the very middle of a cell, the scan begins with that cell.
 - Starts that have only land between them, from pole to pole, are one reading, and the first that's tried is reported.
 - A mask with no neighboring ocean cells scores 0 however it's read, so any file that fits it is undecided.
