@@ -32,22 +32,23 @@ A score is the root mean square of the temperature steps between ocean cells tha
 
 The smoothest reading is a best guess. With coarse or noisy grids, or masks that differ in only a few cells, a wrong one can lead narrowly, and the margin is what keeps it out. Leads tend to be thousandths or hundredths of a degree, so choose a margin by running a few files whose history you know.
 
-**No reading is too rough to be restored,** so compare the scores in report.csv with those of files you trust. A wrong reading can win clearly if:
-- the true mask or start isn't among those you give
+**Without `--max-score`, no reading is too rough to be restored.** With `--max-score DEGREES`, a file whose best score is above that is undecided. Choose it from the scores in report.csv of files you trust. A wrong reading can win clearly if:
+- the true mask or start isn't among those you give. Its score can look normal, so a limit may not catch it.
 - the file has a marker for "not measured", such as -999, even just once
-- the file is big-endian, or isn't temperatures at all. Its score is then often over 100.
+- the file is big-endian, or isn't temperatures at all. Its score is then often over 100, which a limit catches.
 
 ## What's proved
 These hold for any masks, options and file contents.
 
 - Every file in the masks folder is loaded, unless its name starts with a dot. A map is accepted exactly when it's a rectangle of `#` and `.`, and its ocean is where the dots are.
 - Copies of a mask are tried as one, under the first of their names. A mask that differs in any cell, or in its shape, is kept.
-- A run that finishes has gone through all your files. Each is examined from its own bytes, with those masks and your starts and margin.
+- A run that finishes has gone through all your files. Each is examined from its own bytes, with those masks and your options.
 - A mask is considered only when its ocean cell count equals the file's value count. Every mask that fits is read in every order that you allow.
 - In a restored grid, every stored value is unchanged and in exactly one ocean cell. Every ocean cell has a value, and no land cell does.
 - Scanning that grid in the winning order gives the file's values again, and no other grid on that mask does. The winning score is that grid's.
 - A file is restored only if every other mask, order and grid that could have made it scores worse by more than the margin. That's among the masks and starts that you gave. Starts with only land between them count as one, and are proved to give the same grid.
-- A file is undecided only if it can't be read, it has an odd number of bytes, no mask fits, its best two readings are within the margin, the old reader differs, or its grid can't be saved.
+- No restored grid scores above your `--max-score`.
+- A file is undecided only if it can't be read, it has an odd number of bytes, no mask fits, its best score is above your limit, its best two readings are within the margin, the old reader differs, or its grid can't be saved.
 - A file is reported as restored only once its grid is saved, and a grid is only ever saved for a file that passed every check.
 - A file that can't be read, or whose grid can't be saved, doesn't end the run, unless what the failed save left can't be removed.
 - A run that finishes saves the report, and only once it has been given every file's own outcome.

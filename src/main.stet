@@ -1,11 +1,12 @@
-// coastline --masks FOLDER --margin DEGREES --out FOLDER [--start LONGITUDE]... FILE...
+// coastline --masks FOLDER --margin DEGREES --out FOLDER [--start LONGITUDE]...
+//   [--max-score DEGREES] FILE...
 import cli
 import error
 import io
 import printf
 import system
 import ./masks { Mask }
-import ./outcomes { Outcome, Search }
+import ./outcomes { Outcome, ScoreLimit, Search }
 import ./readings { Margin }
 import ./reports { Report }
 import ./scanning { Longitude }
@@ -15,11 +16,12 @@ import ./scanning { Longitude }
 claim never uses files except [files.read, io.make_folders, io.lock, io.save_new, io.remove]
 claim never uses io.remove except [save_grid]
 
-// A file is only ever examined with the masks, starts and margin that the user gave.
+// A file is only ever examined with the masks and options that the user gave.
 claim before Search.examine(search, _) {
   any cli.read<Options>(_, _, _, _, _) returned options {
     search.starts == options.starts
       and search.margin == options.margin
+      and search.max_score == options.max_score
       and any load_masks(folder) returned known {
         folder == options.masks.path() and search.known == masks.without_copies(known)
       }
@@ -45,6 +47,7 @@ data Options {
   margin: Margin,           // leave a file undecided if its best two scores are this close
   out: cli.File,            // where to write, which must be new or empty
   starts: List<Longitude>,  // a known starting longitude, in degrees east (default: every column)
+  max_score: ScoreLimit?,   // leave a file undecided if its best score is above this
 }
 
 Options is cli.Cli {
@@ -52,7 +55,8 @@ Options is cli.Cli {
   masks as "--masks FOLDER",
   margin as "--margin DEGREES",
   out as "--out FOLDER",
-  starts as "--start LONGITUDE"
+  starts as "--start LONGITUDE",
+  max_score as "--max-score DEGREES"
 }
 
 const trouble: u8 = 2
@@ -78,6 +82,7 @@ fn run(options: Options) -> u8 {
     known: masks.without_copies(load_masks(options.masks.path())),
     starts: options.starts,
     margin: options.margin,
+    max_score: options.max_score,
   }
 
   // An earlier run's grid could pass for this run's, even if its file is now undecided.
@@ -225,7 +230,7 @@ fn save_report(take report: Report, out: Path) {
 fn exit_code(outcome: Outcome) -> u8 {
   match outcome {
     :restored(_, _) => 0
-    :too_close(_) | :no_mask_fits(_) | :odd_size => 1
+    :too_rough(_) | :too_close(_) | :no_mask_fits(_) | :odd_size => 1
     :old_reader_differs(_) | :unreadable(_) | :unsaved(_) => trouble
   }
 }

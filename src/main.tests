@@ -48,6 +48,8 @@ const jan = "A0I0_0X0N0F0G0S0]0d0[0R0J0K0O0Y0b0a0U0O0[0e0k0e0Q0"
 const feb = `e0\0U0d0m0b0W0P0J0M0U0a0]0L0F0I0S0[0d0I0B0E0O0W0a0`
 const jan_restored = "jan: restored: 1971 (southward, eastward from 0E) leads by 0.017933\n"
 const feb_restored = "feb: restored: 1985 (northward, westward from 180E) leads by 0.007279\n"
+const junk = "p0f0p0H0V0T0o0p0b040m0O0c0e0F0^0v0_0;0h0q0=0D0r0b0"
+const junk_undecided = "junk: undecided: the best score, 0.245993, is over the limit\n"
 const monthly = "--masks m --margin 0.002 --out o"
 
 fn with_months(scene: fn()) {
@@ -99,6 +101,48 @@ test "a wide margin leaves a file undecided" with scenarios {
   with_archive(() => {
     expect run_command("--masks masks --margin 5 --out out in/sea").exit_code == 1
     expect read_file("out/grids/sea.csv") is none
+  })
+}
+
+test "a score over the limit is reported, even if the runner-up is close" with scenarios {
+  with_months(() => {
+    expect run_command("--masks m --margin 1 --out o --max-score 0.060919 jan feb")
+      == CommandResult {
+        exit_code: 1,
+        stdout: """
+          jan: undecided: 1971 (southward, eastward from 0E) is only 0.017933 ahead of 1971 (southward, westward from 315E)
+          feb: undecided: the best score, 0.060920, is over the limit
+
+          """,
+      }
+  })
+}
+
+test "a file that's too rough gets no grid, and keeps its readings" with scenarios {
+  with_months(() => {
+    write_file("junk", junk)
+    expect run_command("--masks m --margin 0 --out unlimited junk").exit_code == 0
+    expect run_command("--masks m --margin 0 --out o --max-score 0.06092 junk feb")
+      == CommandResult { exit_code: 1, stdout: junk_undecided + feb_restored }
+    expect read_file("o/grids/junk.csv") is none
+    expect read_file("o/undecided.csv")
+      == "file,reason\njunk,\"the best score, 0.245993, is over the limit\"\n"
+    expect row_of("junk")[..2] == ["undecided", ""]
+    expect row_of("junk")[2..] == row_of("junk", "unlimited/report.csv")[2..]
+  })
+}
+
+test "a bad value names its option, and nothing is written" with scenarios {
+  with_months(() => {
+    for (option, value) in [
+      ("--max-score", "-1"),
+      ("--max-score", "rough"),
+      ("--max-score", "0.0000001"),
+    ] {
+      ran = run_command("{monthly} {option} {value} jan")
+      expect ran.exit_code == 2 and ran.stdout == "" and ran.stderr.lines()[0].contains(option)
+      expect not scenarios.main_host().edit_disk(disk => disk.is_folder("o"))
+    }
   })
 }
 

@@ -3,12 +3,20 @@ import ./grids { Grid }
 import ./masks { Mask, ocean_in, ocean_values }
 import ./readings { BestTwo, Margin, Origin }
 import ./scanning { Longitude, is_only_grid }
-import ./smoothness { grid_score }
+import ./smoothness { Degrees, grid_score }
 
-pub data Search { known: List<Mask>, starts: List<Longitude>, margin: Margin }
+pub type ScoreLimit = Degrees where it >= 0, "can't be negative"
+
+pub data Search {
+  known: List<Mask>,
+  starts: List<Longitude>,
+  margin: Margin,
+  max_score: ScoreLimit? = none,
+}
 
 pub type Outcome =
   | restored(BestTwo, Grid)
+  | too_rough(BestTwo)
   | too_close(BestTwo)
   | no_mask_fits(value_count: Int)
   | odd_size
@@ -42,6 +50,11 @@ pub fn Search.examine(self, contents: [u8]) -> Outcome {
     }
   }
 
+  // No grid is rougher than the user's limit.
+  claim if result is :restored(two, grid) and @max_score is some(limit) {
+    grid_score(@known[two.best.mask], grid.cells) <= limit
+  }
+
   // The old reader gave that very grid for the winning mask and order.
   claim if result is :restored(two, grid) {
     grid.is_confirmed(@known[two.best.mask], two.best.order, stored)
@@ -54,6 +67,8 @@ pub fn Search.examine(self, contents: [u8]) -> Outcome {
   claim match result {
     :restored(two, _) | :old_reader_differs(two) =>
       two.are_best(@known, @starts, stored) and two.runner_up.score - two.best.score > @margin
+    :too_rough(two) =>
+      two.are_best(@known, @starts, stored) and @max_score is some(limit) and two.best.score > limit
     :too_close(two) =>
       two.are_best(@known, @starts, stored) and two.runner_up.score - two.best.score <= @margin
     :no_mask_fits(count) => count == stored.size
@@ -62,9 +77,15 @@ pub fn Search.examine(self, contents: [u8]) -> Outcome {
     :unreadable(_) | :unsaved(_) => false
   }
 
+  // Being over the limit comes before any other reason.
+  claim if result is :too_close(two) | :old_reader_differs(two) and @max_score is some(limit) {
+    two.best.score <= limit
+  }
+
   values = stored_values(contents) else return :odd_size
   match readings.choose(@known, @starts, values, @margin) {
     :no_mask_fits => :no_mask_fits(values.size)
+    :clear(two) | :too_close(two) if @is_over_limit(two.best.score) => :too_rough(two)
     :too_close(two) => :too_close(two)
     :clear(two) => {
       mask = @known[two.best.mask]
@@ -77,6 +98,10 @@ pub fn Search.examine(self, contents: [u8]) -> Outcome {
       if is_confirmed { :restored(two, grid) } else { :old_reader_differs(two) }
     }
   }
+}
+
+fn Search.is_over_limit(self, score: Degrees) -> Bool {
+  @max_score is some(limit) and score > limit
 }
 
 // A file is a bare list of little-endian, signed 16-bit numbers.

@@ -22,6 +22,16 @@ test "a file is restored until the margin reaches its lead" {
   expect search(two.gap()).examine(contents) == :too_close(two)
 }
 
+test "a file is restored until its score is over the limit, whatever the margin" {
+  contents = packed_climate(continents("early", 0), Order {})
+  :restored(two, grid) = search(0).examine(contents) else panic("it wasn't restored")
+  score = two.best.score
+  expect Search { ..search(0), max_score: score }.examine(contents) == :restored(two, grid)
+  expect Search { ..search(99), max_score: score }.examine(contents) == :too_close(two)
+  expect Search { ..search(each(0, 99)), max_score: score - 0.000001 }.examine(contents)
+    == :too_rough(two)
+}
+
 test "a grid is withheld if the old reader's differs in even one cell" {
   mask = continents("early", 0)
   layout = grids.old_layout(mask, Order {})
