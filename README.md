@@ -11,7 +11,7 @@ Restores ocean temperature grids that were stored as bare lists, with the land l
     reel-19: undecided: 1971.txt (southward, eastward from 0E) is only 0.000000 ahead of 1971.txt (northward, eastward from 0E)
     reel-23: undecided: no mask has exactly 1,024 ocean cells
 
-If you know which starting longitudes were in use, add `--start 0 --start 180` to try only those. Without that, a file of 1440 by 720 cells takes under 2 seconds on four cores.
+If you know which starting longitudes were in use, add `--start 0 --start 180` to try only those. Without that, a file of 1440 by 720 cells takes about 2 seconds on four cores, or 4 with `--missing`.
 
 The `--out` folder has to be new or empty. It gets:
 
@@ -26,15 +26,16 @@ The exit code is 0 if every file was restored, and 1 if some are undecided. It's
 ## Inputs
 - **A mask** is a text map of the whole globe, with `#` for land and `.` for ocean. Its first line is the northernmost row, and its left edge is at 0°. Masks of the same width and height, with land in the same cells, are one mask, reported under the name that comes first by bytes.
 - **A data file** is a list of little-endian, signed 16-bit numbers, in hundredths of a degree.
+- **A marker** is a value that means "not measured". Name each as it's stored, from -32768 to 32767, as in `--missing -999 --missing -32768`. Without that, nothing is a marker. It counts as a value when masks are fitted, and lands unchanged in its cell, so -999 is written as -9.99.
 
 ## The score and the margin
-A score is the root mean square of the temperature steps between ocean cells that share an edge, in degrees, to six places. Lower is smoother. The mean step between two rows is taken off their north-south steps first, since the cooling toward the poles would drown the signs of a wrong reading.
+A score is the root mean square of the temperature steps between ocean cells that share an edge, in degrees, to six places. Lower is smoother. The mean step between two rows is taken off their north-south steps first, since the cooling toward the poles would drown the signs of a wrong reading. Every step to or from a marker is left out, of that mean too.
 
 The smoothest reading is a best guess. With coarse or noisy grids, or masks that differ in only a few cells, a wrong one can lead narrowly, and the margin is what keeps it out. Leads tend to be thousandths or hundredths of a degree, so choose a margin by running a few files whose history you know.
 
 **Without `--max-score`, no reading is too rough to be restored.** With `--max-score DEGREES`, a file whose best score is above that is undecided. Choose it from the scores in report.csv of files you trust. A wrong reading can win clearly if:
 - the true mask or start isn't among those you give. Its score can look normal, so a limit may not catch it.
-- the file has a marker for "not measured", such as -999, even just once
+- the file has a marker for "not measured" that you haven't named, even just once
 - the file is big-endian, or isn't temperatures at all. Its score is then often over 100, which a limit catches.
 
 ## What's proved
@@ -47,6 +48,7 @@ These hold for any masks, options and file contents.
 - In a restored grid, every stored value is unchanged and in exactly one ocean cell. Every ocean cell has a value, and no land cell does.
 - Scanning that grid in the winning order gives the file's values again, and no other grid on that mask does. The winning score is that grid's.
 - A file is restored only if every other mask, order and grid that could have made it scores worse by more than the margin. That's among the masks and starts that you gave. Starts with only land between them count as one, and are proved to give the same grid.
+- A grid's score is the same whichever numbers its markers have.
 - No restored grid scores above your `--max-score`.
 - A file is undecided only if it can't be read, it has an odd number of bytes, no mask fits, its best score is above your limit, its best two readings are within the margin, the old reader differs, or its grid can't be saved.
 - A file is reported as restored only once its grid is saved, and a grid is only ever saved for a file that passed every check.
@@ -62,6 +64,7 @@ The proofs stop at the score's formula and at the text that's written. They show
 
 **Only tested:**
 - The score's formula, against a plain version on small random grids, and against another in Python at real size.
+- That a whole file's report is the same whichever number its marker has.
 - The names and text of the output files, the path that each mask is read from, the messages, and reading the options.
 - That a run finishes when nothing is wrong, and exits with 1 if some files are undecided.
 - That a mask which is nearly all land doesn't slow the search.

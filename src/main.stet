@@ -1,5 +1,5 @@
 // coastline --masks FOLDER --margin DEGREES --out FOLDER [--start LONGITUDE]...
-//   [--max-score DEGREES] FILE...
+//   [--missing VALUE]... [--max-score DEGREES] FILE...
 import cli
 import error
 import io
@@ -21,6 +21,7 @@ claim before Search.examine(search, _) {
   any cli.read<Options>(_, _, _, _, _) returned options {
     search.starts == options.starts
       and search.margin == options.margin
+      and search.missing == options.missing
       and search.max_score == options.max_score
       and any load_masks(folder) returned known {
         folder == options.masks.path() and search.known == masks.without_copies(known)
@@ -47,6 +48,7 @@ data Options {
   margin: Margin,           // leave a file undecided if its best two scores are this close
   out: cli.File,            // where to write, which must be new or empty
   starts: List<Longitude>,  // a known starting longitude, in degrees east (default: every column)
+  missing: List<i16>,       // a stored number that means "not measured", such as -999
   max_score: ScoreLimit?,   // leave a file undecided if its best score is above this
 }
 
@@ -56,6 +58,7 @@ Options is cli.Cli {
   margin as "--margin DEGREES",
   out as "--out FOLDER",
   starts as "--start LONGITUDE",
+  missing as "--missing VALUE",
   max_score as "--max-score DEGREES"
 }
 
@@ -82,6 +85,7 @@ fn run(options: Options) -> u8 {
     known: masks.without_copies(load_masks(options.masks.path())),
     starts: options.starts,
     margin: options.margin,
+    missing: options.missing,
     max_score: options.max_score,
   }
 

@@ -4,6 +4,7 @@ import server/scenarios {
   CommandResult, check_concurrent, read_file, read_file_bytes, run_command, write_file,
 }
 import ./old_reader { Layout, OldReader }
+import ./worlds { file_of }
 
 // The file "sea" is this grid, scanned northward, with each row going west from 180°.
 const sea_grid =
@@ -16,12 +17,6 @@ const report_header = "file,status,old_reader,mask,rows,direction,start,score,"
   + "runner_up_mask,runner_up_rows,runner_up_direction,runner_up_start,runner_up_score"
 
 const usual = "--masks masks --margin 0 --out out"
-
-fn file_of(values: [i16]) -> List<u8> {
-  var contents = List<u8>()
-  for value in values { contents.put_le16(u16.wrap(value)) }
-  contents
-}
 
 fn with_archive(scene: fn()) {
   sea = file_of(sea_values)
@@ -132,12 +127,38 @@ test "a file that's too rough gets no grid, and keeps its readings" with scenari
   })
 }
 
+test "a marker is left out of the score, and lands unchanged in its cell" with scenarios {
+  (marker, written): (i16, Str) =
+    each((32_382, "323.82"), (-999, "-9.99"), (0, "0.00"), (-32_768, "-327.68"), (32_767, "327.67"))
+  with_months(() => {
+    write_file("jan", concat([file_of([marker]), jan[2..]]))
+    expect run_command("{monthly} --missing {marker} jan feb")
+      == CommandResult { stdout: jan_restored.replace("0.017933", "0.018959") + feb_restored }
+    expect read_file("o/grids/jan.csv") is some(grid) and grid.starts_with("{written},123.61,NaN,")
+  })
+}
+
+test "several markers are left out, and the limit applies to what remains" with scenarios {
+  with_months(() => {
+    write_file("feb", `e0\0U0~~m0b0W0P0J0M0éé]0L0F0I0S0[0d0I0B0E0O0W0a0`)
+    write_file("junk", junk)
+    expect run_command("{monthly} --missing -22077 --missing 32382 --max-score 0.058881 feb junk")
+      == CommandResult {
+        exit_code: 1,
+        stdout: feb_restored.replace("0.007279", "0.008623") + junk_undecided,
+      }
+  })
+}
+
 test "a bad value names its option, and nothing is written" with scenarios {
   with_months(() => {
     for (option, value) in [
       ("--max-score", "-1"),
       ("--max-score", "rough"),
       ("--max-score", "0.0000001"),
+      ("--missing", "32768"),
+      ("--missing", "-32769"),
+      ("--missing", "-9.99"),
     ] {
       ran = run_command("{monthly} {option} {value} jan")
       expect ran.exit_code == 2 and ran.stdout == "" and ran.stderr.lines()[0].contains(option)

@@ -11,6 +11,7 @@ pub data Search {
   known: List<Mask>,
   starts: List<Longitude>,
   margin: Margin,
+  missing: List<i16> = [],
   max_score: ScoreLimit? = none,
 }
 
@@ -36,7 +37,7 @@ pub fn Search.examine(self, contents: [u8]) -> Outcome {
       and mask.outlines(grid.cells)
       and grid.width == mask.width
       and two.best.order.scan(grid.cells, mask.width) == stored
-      and two.best.score == grid_score(mask, grid.cells)
+      and two.best.has_score(grid_score(mask, grid.cells, @missing))
   }
 
   // If the file could have come from another mask, order or grid, that one is rougher by more than
@@ -44,7 +45,8 @@ pub fn Search.examine(self, contents: [u8]) -> Outcome {
   claim if result is :restored(two, grid) {
     every origin: Origin {
       if origin.explains(@known, @starts, stored)
-          and grid_score(@known[origin.mask], origin.cells) <= two.best.score + @margin {
+          and grid_score(@known[origin.mask], origin.cells, @missing).degrees
+            <= two.best.score + @margin {
         two.best.stands_for(origin.mask, origin.order, @known) and origin.cells == grid.cells
       }
     }
@@ -52,7 +54,7 @@ pub fn Search.examine(self, contents: [u8]) -> Outcome {
 
   // No grid is rougher than the user's limit.
   claim if result is :restored(two, grid) and @max_score is some(limit) {
-    grid_score(@known[two.best.mask], grid.cells) <= limit
+    grid_score(@known[two.best.mask], grid.cells, @missing).degrees <= limit
   }
 
   // The old reader gave that very grid for the winning mask and order.
@@ -65,12 +67,13 @@ pub fn Search.examine(self, contents: [u8]) -> Outcome {
   // The readings that are reported are the best two, and no file is refused without its reason.
   claim (result is :odd_size) == (contents.size % 2 == 1)
   claim match result {
-    :restored(two, _) | :old_reader_differs(two) =>
-      two.are_best(@known, @starts, stored) and two.runner_up.score - two.best.score > @margin
-    :too_rough(two) =>
-      two.are_best(@known, @starts, stored) and @max_score is some(limit) and two.best.score > limit
-    :too_close(two) =>
-      two.are_best(@known, @starts, stored) and two.runner_up.score - two.best.score <= @margin
+    :restored(two, _) | :old_reader_differs(two) => two.are_best(@known, @starts, stored, @missing)
+      and two.runner_up.score - two.best.score > @margin
+    :too_rough(two) => two.are_best(@known, @starts, stored, @missing)
+      and @max_score is some(limit)
+      and two.best.score > limit
+    :too_close(two) => two.are_best(@known, @starts, stored, @missing)
+      and two.runner_up.score - two.best.score <= @margin
     :no_mask_fits(count) => count == stored.size
       and every mask in @known { ocean_in(mask.is_ocean) != count }
     :odd_size => true
@@ -83,7 +86,7 @@ pub fn Search.examine(self, contents: [u8]) -> Outcome {
   }
 
   values = stored_values(contents) else return :odd_size
-  match readings.choose(@known, @starts, values, @margin) {
+  match readings.choose(@known, @starts, values, @missing, @margin) {
     :no_mask_fits => :no_mask_fits(values.size)
     :clear(two) | :too_close(two) if @is_over_limit(two.best.score) => :too_rough(two)
     :too_close(two) => :too_close(two)

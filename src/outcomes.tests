@@ -1,6 +1,7 @@
 import ./old_reader { OldReader }
+import ./reports { Report }
 import ./scanning { Order }
-import ./worlds { climate, continents, drawn_mask, packed_climate }
+import ./worlds { Side, any_mask, climate, continents, drawn_mask, file_of, packed_climate }
 
 fn search(margin: Margin) -> Search {
   Search { known: [continents("early", 0)], starts: [], margin }
@@ -30,6 +31,37 @@ test "a file is restored until its score is over the limit, whatever the margin"
   expect Search { ..search(99), max_score: score }.examine(contents) == :too_close(two)
   expect Search { ..search(each(0, 99)), max_score: score - 0.000001 }.examine(contents)
     == :too_rough(two)
+}
+
+// Returns the outcome as the user sees it, apart from the grid.
+fn reported(search: Search, values: [i16]) -> (Text, Text) {
+  var report = Report.new()
+  report.add("file", search.examine(file_of(values)), search.known)
+  report.finish()
+}
+
+test "it makes no difference which number stands for not measured" (
+  width: Side,
+  height: Side,
+  pool: [i16?; 36],
+  markers: (i16, i16),
+  max_score: ScoreLimit?,
+) {
+  mask = any_mask(width, height)
+
+  // A marker's number can't also be a measurement.
+  cells = pool[..mask.ocean_count()].map(cell => {
+    if cell == markers.0 or cell == markers.1 { none } else { cell }
+  })
+
+  reports = [markers.0, markers.1].map(
+    marker => reported(
+      Search { known: [mask], starts: [], margin: 0, missing: [marker], max_score },
+      cells.map(cell => cell else marker),
+    )
+  )
+
+  expect reports[0] == reports[1]
 }
 
 test "a grid is withheld if the old reader's differs in even one cell" {

@@ -2,14 +2,15 @@
 import parallel
 import ./masks { Mask, ocean_in }
 import ./scanning { Longitude, Order }
-import ./smoothness { Degrees, Joins, grid_score }
+import ./smoothness { Degrees, Joins, Score, grid_score }
 
 part proofs/readings
 
 pub type Margin = Degrees where it >= 0, "can't be negative"
 
 // `mask` is a position in the list of known masks. The lower the score, the smoother the reading.
-pub data Reading { mask: Size, order: Order, score: Degrees }
+// One that has no steps between measured cells scores 0, which says nothing for it.
+pub data Reading { mask: Size, order: Order, score: Degrees, has_steps: Bool = true }
 pub data BestTwo { best: Reading, runner_up: Reading }
 
 pub type Verdict = clear(BestTwo) | too_close(BestTwo) | no_mask_fits
@@ -26,12 +27,18 @@ pub spec fn Origin.explains(self, known: [Mask], starts: [Longitude], stored: [i
 }
 
 // Finds the file's best two readings, and says whether the first is clearly the better.
-pub fn choose(known: [Mask], starts: [Longitude], stored: [i16], margin: Margin) -> Verdict {
+pub fn choose(
+  known: [Mask],
+  starts: [Longitude],
+  stored: [i16],
+  missing: [i16],
+  margin: Margin,
+) -> Verdict {
   claim match result {
     :clear(two) =>
-      two.are_best(known, starts, stored) and two.runner_up.score - two.best.score > margin
-    :too_close(two) =>
-      two.are_best(known, starts, stored) and two.runner_up.score - two.best.score <= margin
+      two.are_best(known, starts, stored, missing) and two.runner_up.score - two.best.score > margin
+    :too_close(two) => two.are_best(known, starts, stored, missing)
+      and two.runner_up.score - two.best.score <= margin
     :no_mask_fits => every mask in known { ocean_in(mask.is_ocean) != stored.size }
   }
 
@@ -42,11 +49,11 @@ pub fn choose(known: [Mask], starts: [Longitude], stored: [i16], margin: Margin)
     }.is_allowed(mask, starts)
   }
 
-  tried = try_all(known, starts, stored)
+  tried = try_all(known, starts, stored, missing)
   prove every two: BestTwo {
-    if two.lead(tried) { two.are_best(known, starts, stored) }
+    if two.lead(tried) { two.are_best(known, starts, stored, missing) }
   } by {
-    leaders_are_best(two, tried, known, starts, stored)
+    leaders_are_best(two, tried, known, starts, stored, missing)
   }
 
   decide(tried, margin)
@@ -54,48 +61,62 @@ pub fn choose(known: [Mask], starts: [Longitude], stored: [i16], margin: Margin)
 
 // They're two different readings of the file, and however else it might have been made is no
 // smoother than the runner-up.
-pub spec fn BestTwo.are_best(self, known: [Mask], starts: [Longitude], stored: [i16]) -> Bool {
-  @best.is_sound(known, starts, stored)
-    and @runner_up.is_sound(known, starts, stored)
+pub spec fn BestTwo.are_best(
+  self,
+  known: [Mask],
+  starts: [Longitude],
+  stored: [i16],
+  missing: [i16],
+) -> Bool {
+  @best.is_sound(known, starts, stored, missing)
+    and @runner_up.is_sound(known, starts, stored, missing)
     and not @best.stands_for(@runner_up.mask, @runner_up.order, known)
     and @best.score <= @runner_up.score
     and every origin: Origin {
       if origin.explains(known, starts, stored)
           and not @best.stands_for(origin.mask, origin.order, known) {
-        grid_score(known[origin.mask], origin.cells) >= @runner_up.score
+        grid_score(known[origin.mask], origin.cells, missing).degrees >= @runner_up.score
       }
     }
 }
 
-pub fn try_all(known: [Mask], starts: [Longitude], stored: [i16]) -> List<Reading> {
+pub fn try_all(known: [Mask], starts: [Longitude], stored: [i16], missing: [i16]) -> List<Reading> {
   // A mask is considered only when its ocean cell count equals the file's value count.
   claim every reading in result { reading.fits(known, stored) }
 
   // Every mask that fits is read in every order that's allowed, once.
-  claim every reading in result { reading.is_sound(known, starts, stored) }
+  claim every reading in result { reading.is_sound(known, starts, stored, missing) }
   claim covers(result, known.size, known, starts, stored)
   claim are_all_different(result, known)
 
   var found = List<Reading>()
   for at, mask in known {
     invariant every reading in found {
-      reading.mask < at and reading.fits(known, stored) and reading.is_sound(known, starts, stored)
+      reading.mask < at
+        and reading.fits(known, stored)
+        and reading.is_sound(known, starts, stored, missing)
     }
 
     // Each mask so far that fits has been read in every allowed order.
     invariant covers(found, at, known, starts, stored)
 
     if mask.ocean_count() != stored.size { continue }
-    found.append(try_mask(known, at, starts, stored))
+    found.append(try_mask(known, at, starts, stored, missing))
   }
 
   found
 }
 
-fn try_mask(known: [Mask], at: Size, starts: [Longitude], stored: [i16]) -> List<Reading> {
+fn try_mask(
+  known: [Mask],
+  at: Size,
+  starts: [Longitude],
+  stored: [i16],
+  missing: [i16],
+) -> List<Reading> {
   proved require at < known.size and known[at].ocean_count() == stored.size
   claim every reading in result {
-    reading.mask == at and reading.is_sound(known, starts, stored)
+    reading.mask == at and reading.is_sound(known, starts, stored, missing)
   }
 
   claim every order: Order {
@@ -111,7 +132,8 @@ fn try_mask(known: [Mask], at: Size, starts: [Longitude], stored: [i16]) -> List
   parallel.map(scanning.orders(mask, starts), order => {
     values = order.undo(mask, stored)
     proof scanning.undoes_like_orders(order, mask, values)
-    Reading { mask: at, order, score: joins.score(values) }
+    score = joins.score(values, missing)
+    Reading { mask: at, order, score: score.degrees, has_steps: score.has_steps }
   })
 }
 
@@ -147,12 +169,22 @@ pub spec fn Reading.stands_for(self, mask: Int, order: Order, known: [Mask]) -> 
 }
 
 // The user allows it, and its score is that of the grid that it gives.
-pub spec fn Reading.is_sound(self, known: [Mask], starts: [Longitude], stored: [i16]) -> Bool {
+pub spec fn Reading.is_sound(
+  self,
+  known: [Mask],
+  starts: [Longitude],
+  stored: [i16],
+  missing: [i16],
+) -> Bool {
   @fits(known, stored) and @order.is_allowed(known[@mask], starts) and every origin: Origin {
     if origin.explains(known, starts, stored) and @stands_for(origin.mask, origin.order, known) {
-      grid_score(known[@mask], origin.cells) == @score
+      @has_score(grid_score(known[@mask], origin.cells, missing))
     }
   }
+}
+
+pub spec fn Reading.has_score(self, score: Score) -> Bool {
+  @score == score.degrees and @has_steps == score.has_steps
 }
 
 pub spec fn Reading.fits(self, known: [Mask], stored: [i16]) -> Bool {

@@ -20,8 +20,8 @@ test "a tie is too close even with no margin" {
 
 test "every mask with the right count is tried, and no other" {
   known = ["..#", "...", ".##", "#.\n.#"].map(map => Mask.parse("m", map))
-  expect try_all(known, [0], [1, 2]).map(reading => reading.mask) == [0, 0, 0, 0, 3, 3, 3, 3]
-  expect decide(try_all(known, [], [1, 2, 3, 4]), 0) == :no_mask_fits
+  expect try_all(known, [0], [1, 2], []).map(reading => reading.mask) == [0, 0, 0, 0, 3, 3, 3, 3]
+  expect decide(try_all(known, [], [1, 2, 3, 4], []), 0) == :no_mask_fits
 }
 
 test "the mask and the order that a file was packed with are found" {
@@ -29,12 +29,12 @@ test "the mask and the order that a file was packed with are found" {
   mask = each(0..2)
   order = Order { rows: each(RowOrder.all), direction: each(RowDirection.all), start: each(0..24) }
   stored = OldReader.pack(grids.old_layout(known[mask], order), climate())
-  expect decide(try_all(known, [], stored), 0) is :clear(two)
+  expect decide(try_all(known, [], stored, []), 0) is :clear(two)
     and (two.best.mask, two.best.order) == (mask, order)
 }
 
 test "an ocean of one temperature can't be decided" {
   mask = continents("early", 0)
   stored = List.filled(mask.ocean_count(), i16(400))
-  expect decide(try_all([mask], [], stored), 0) is :too_close(_)
+  expect decide(try_all([mask], [], stored, []), 0) is :too_close(_)
 }

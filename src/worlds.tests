@@ -49,10 +49,11 @@ pub fn climate() -> List<i16> {
 
 // Returns the file that the institute would have written.
 pub fn packed_climate(mask: Mask, order: Order) -> List<u8> {
-  var contents = List<u8>()
-  for value in OldReader.pack(grids.old_layout(mask, order), climate()) {
-    contents.put_le16(u16.wrap(value))
-  }
+  file_of(OldReader.pack(grids.old_layout(mask, order), climate()))
+}
 
+pub fn file_of(values: [i16]) -> List<u8> {
+  var contents = List<u8>()
+  for value in values { contents.put_le16(u16.wrap(value)) }
   contents
 }

@@ -7,10 +7,12 @@ proof fn leaders_are_best(
   known: [Mask],
   starts: [Longitude],
   stored: [i16],
+  missing: [i16],
 ) {
-  require two.lead(tried) and every reading in tried { reading.is_sound(known, starts, stored) }
+  require two.lead(tried)
+    and every reading in tried { reading.is_sound(known, starts, stored, missing) }
   require covers(tried, known.size, known, starts, stored) and are_all_different(tried, known)
-  claim two.are_best(known, starts, stored)
+  claim two.are_best(known, starts, stored, missing)
 
   prove every origin: Origin {
     if origin.explains(known, starts, stored) {
