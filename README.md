@@ -38,6 +38,8 @@ The smoothest reading is a best guess. With coarse or noisy grids, or masks that
 - the file has a marker for "not measured" that you haven't named, even just once
 - the file is big-endian, or isn't temperatures at all. Its score is then often over 100, which a limit catches.
 
+**A file of nearly all markers gives little to go on.** A reading with no steps left scores 0, and if it leads, the file is undecided. But one with just a few steps can win by chance, and be restored.
+
 ## What's proved
 These hold for any masks, options and file contents.
 
@@ -49,21 +51,21 @@ These hold for any masks, options and file contents.
 - Scanning that grid in the winning order gives the file's values again, and no other grid on that mask does. The winning score is that grid's.
 - A file is restored only if every other mask, order and grid that could have made it scores worse by more than the margin. That's among the masks and starts that you gave. Starts with only land between them count as one, and are proved to give the same grid.
 - A grid's score is the same whichever numbers its markers have.
-- No restored grid scores above your `--max-score`.
-- A file is undecided only if it can't be read, it has an odd number of bytes, no mask fits, its best score is above your limit, its best two readings are within the margin, the old reader differs, or its grid can't be saved.
+- No restored grid scores above your `--max-score`, or has no steps left to score.
+- A file is undecided only if it can't be read, it has an odd number of bytes, no mask fits, its best score is above your limit, its best two readings are within the margin, the best has no steps left, the old reader differs, or its grid can't be saved.
 - A file is reported as restored only once its grid is saved, and a grid is only ever saved for a file that passed every check.
 - A file that can't be read, or whose grid can't be saved, doesn't end the run, unless what the failed save left can't be removed.
 - A run that finishes saves the report, and only once it has been given every file's own outcome.
 - A run that finishes exits with 0 exactly when every file was restored, and with 2 exactly when one couldn't be read, its grid couldn't be saved, or the old reader differed.
 
-The proofs stop at the score's formula and at the text that's written. They show that the right grid is scored and compared, and take the scoring code's number as it comes. They show that the right grid and outcome are handed over to be written, and not how those are spelled. They don't rule out a panic or running out of memory, and they can't show that the smoothest reading is the true one.
+The proofs stop at the score's formula and at the text that's written. They show that the right grid is scored and compared, and take the scoring code's number, and whether it found any steps, as they come. They show that the right grid and outcome are handed over to be written, and not how those are spelled. They don't rule out a panic or running out of memory, and they can't show that the smoothest reading is the true one.
 
 **Checked on every run:** the old reader has to unpack the same grid, with land in the same cells, or the grid is withheld. It's proved that this check is made on the very grid that's saved, with the winning mask and order and the file's values. The C code runs in a sandbox, and nothing is proved about it.
 
 **Your files are kept.** The compiler checks that files are only ever saved under new names. It's proved that the only thing ever removed is a grid whose save has just failed, under a name that was free before it.
 
 **Only tested:**
-- The score's formula, against a plain version on small random grids, and against another in Python at real size.
+- The score's formula, with and without markers, against a plain version on small random grids, and against another in Python at real size.
 - That a whole file's report is the same whichever number its marker has.
 - The names and text of the output files, the path that each mask is read from, the messages, and reading the options.
 - That a run finishes when nothing is wrong, and exits with 1 if some files are undecided.

@@ -234,7 +234,7 @@ fn save_report(take report: Report, out: Path) {
 fn exit_code(outcome: Outcome) -> u8 {
   match outcome {
     :restored(_, _) => 0
-    :too_rough(_) | :too_close(_) | :no_mask_fits(_) | :odd_size => 1
+    :too_rough(_) | :too_close(_) | :too_few_steps(_) | :no_mask_fits(_) | :odd_size => 1
     :old_reader_differs(_) | :unreadable(_) | :unsaved(_) => trouble
   }
 }

@@ -150,6 +150,23 @@ test "several markers are left out, and the limit applies to what remains" with 
   })
 }
 
+test "a reading that leads only because it has no steps gets no grid" with scenarios {
+  with_months(() => {
+    write_file("sparse", "~~I0_0~~~~~~~~~~~~~~~~R0~~~~~~~~~~~~~~~~~~~~~~~~~~")
+    write_file("one/1971", early_map)
+    options = "--masks one --start 0 --missing 32382 sparse"
+    expect run_command("--margin 0.002 --out o {options}")
+      == CommandResult { exit_code: 1, stdout: "sparse: undecided: too few measured cells touch\n" }
+    expect read_file("o/grids/sparse.csv") is none
+    expect row_of("sparse", "o/undecided.csv") == ["too few measured cells touch"]
+    expect row_of("sparse")[..2] == ["undecided", ""] and row_of("sparse")[6] == "0.000000"
+
+    // If it doesn't lead by more than the margin, that's the reason.
+    expect run_command("--margin 1 --out wide {options}").stdout.contains(" is only ")
+    expect row_of("sparse") == row_of("sparse", "wide/report.csv")
+  })
+}
+
 test "a bad value names its option, and nothing is written" with scenarios {
   with_months(() => {
     for (option, value) in [

@@ -19,6 +19,7 @@ pub type Outcome =
   | restored(BestTwo, Grid)
   | too_rough(BestTwo)
   | too_close(BestTwo)
+  | too_few_steps(BestTwo)
   | no_mask_fits(value_count: Int)
   | odd_size
   | old_reader_differs(BestTwo)
@@ -57,6 +58,13 @@ pub fn Search.examine(self, contents: [u8]) -> Outcome {
     grid_score(@known[two.best.mask], grid.cells, @missing).degrees <= limit
   }
 
+  // No grid wins just because its markers left nothing to score.
+  claim if result is :restored(two, grid) {
+    grid_score(@known[two.best.mask], grid.cells, @missing).has_steps
+  }
+
+  claim if result is :too_few_steps(two) { not two.best.has_steps }
+
   // The old reader gave that very grid for the winning mask and order.
   claim if result is :restored(two, grid) {
     grid.is_confirmed(@known[two.best.mask], two.best.order, stored)
@@ -67,8 +75,9 @@ pub fn Search.examine(self, contents: [u8]) -> Outcome {
   // The readings that are reported are the best two, and no file is refused without its reason.
   claim (result is :odd_size) == (contents.size % 2 == 1)
   claim match result {
-    :restored(two, _) | :old_reader_differs(two) => two.are_best(@known, @starts, stored, @missing)
-      and two.runner_up.score - two.best.score > @margin
+    :restored(two, _) | :old_reader_differs(two) | :too_few_steps(two) => two.are_best(
+      @known, @starts, stored, @missing,
+    ) and two.runner_up.score - two.best.score > @margin
     :too_rough(two) => two.are_best(@known, @starts, stored, @missing)
       and @max_score is some(limit)
       and two.best.score > limit
@@ -81,7 +90,8 @@ pub fn Search.examine(self, contents: [u8]) -> Outcome {
   }
 
   // Being over the limit comes before any other reason.
-  claim if result is :too_close(two) | :old_reader_differs(two) and @max_score is some(limit) {
+  claim if result is :too_close(two) | :too_few_steps(two) | :old_reader_differs(two)
+      and @max_score is some(limit) {
     two.best.score <= limit
   }
 
@@ -90,6 +100,7 @@ pub fn Search.examine(self, contents: [u8]) -> Outcome {
     :no_mask_fits => :no_mask_fits(values.size)
     :clear(two) | :too_close(two) if @is_over_limit(two.best.score) => :too_rough(two)
     :too_close(two) => :too_close(two)
+    :clear(two) if not two.best.has_steps => :too_few_steps(two)
     :clear(two) => {
       mask = @known[two.best.mask]
       grid = Grid.restore(mask, two.best.order, values)

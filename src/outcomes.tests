@@ -33,6 +33,13 @@ test "a file is restored until its score is over the limit, whatever the margin"
     == :too_rough(two)
 }
 
+test "a file of nothing but markers ties with itself" {
+  markers = List.filled(continents("early", 0).ocean_count(), i16(-999))
+  expect Search { ..search(0), missing: [-999], max_score: 0 }.examine(file_of(markers))
+      is :too_close(two)
+    and two.runner_up.score == 0
+}
+
 // Returns the outcome as the user sees it, apart from the grid.
 fn reported(search: Search, values: [i16]) -> (Text, Text) {
   var report = Report.new()

@@ -25,7 +25,7 @@ pub fn Report.add(edit self, name: Str, outcome: Outcome, known: [Mask]) {
   (old_reader, two): (Str, BestTwo?) = match outcome {
     :restored(two, _) | :unsaved(two) => ("same", two)
     :old_reader_differs(two) => ("differs", two)
-    :too_rough(two) | :too_close(two) => ("", two)
+    :too_rough(two) | :too_close(two) | :too_few_steps(two) => ("", two)
     :no_mask_fits(_) | :odd_size | :unreadable(_) => ("", none)
   }
 
@@ -49,6 +49,7 @@ pub fn explain(outcome: Outcome, known: [Mask]) -> Text {
     :too_rough(two) => "the best score, {two.best.score}, is over the limit"
     :too_close(two) =>
       "{describe(two.best, known)} is only {two.gap()} ahead of {describe(two.runner_up, known)}"
+    :too_few_steps(_) => "too few measured cells touch"
     :no_mask_fits(count) => "no mask has exactly {count.with_noun("ocean cell", "ocean cells")}"
     :odd_size => "the file ends in the middle of a value"
     :old_reader_differs(two) => "the old reader gives another grid for {describe(two.best, known)}"
