@@ -2,6 +2,7 @@
 """Runs the built program on an archive of real size, with grids of 1° and of a quarter degree."""
 import csv
 import os
+import random
 import subprocess
 from pathlib import Path
 
@@ -42,8 +43,13 @@ options = ["--masks", "masks", "--margin", "0.001", "--out", "out"]
 assert subprocess.run([os.environ["PROGRAM"], *options, *files]).returncode == 1
 
 
-def lines(name):
-    return Path("out", name).read_text().splitlines()
+def lines(name, out="out"):
+    return Path(out, name).read_text().splitlines()
+
+
+def grid_lines(grid):
+    return [",".join("NaN" if cell is None else f"{cell / 100:.2f}" for cell in cells)
+            for cells in grid]
 
 
 report = {row["file"]: row for row in csv.DictReader(lines("report.csv"))}
@@ -51,9 +57,7 @@ for name, layout in layouts.items():
     row = report[name]
     assert (row["status"], row["old_reader"]) == ("restored", "same"), row
     assert (row["mask"], row["rows"], row["direction"], float(row["start"])) == layout, row
-    expected = [",".join("NaN" if cell is None else f"{cell / 100:.2f}" for cell in cells)
-                for cells in grids[name]]
-    assert lines(f"grids/{name}.csv") == expected, f"the grid for {name} is wrong"
+    assert lines(f"grids/{name}.csv") == grid_lines(grids[name]), f"the grid for {name} is wrong"
 
     mask, rows, direction, start, score = (
         row[f"runner_up_{column}"] for column in ("mask", "rows", "direction", "start", "score"))
@@ -63,3 +67,39 @@ for name, layout in layouts.items():
 
 assert [row["file"] for row in csv.DictReader(lines("undecided.csv"))] == list(undecidable)
 assert sorted(os.listdir("out/grids")) == [f"{name}.csv" for name in layouts]
+
+# A second archive has markers in a fifth of its cells, a copy of every mask, and files to refuse.
+for name, mask in masks.items():
+    Path("masks", f"{name} again").write_text(world.mask_text(mask))
+
+rng = random.Random(1)
+markers = [-999, -32768]
+marked = {name: [[rng.choice(markers) if cell is not None and rng.random() < 0.2 else cell
+                  for cell in cells] for cells in grids[name]] for name in ("b", "e")}
+for name, grid in marked.items():
+    Path("in", name).write_bytes(world.pack(grid, *layouts[name][1:]))
+
+long_name = "n" * 252
+refused = {long_name: whole, "noise": rng.randbytes(len(whole))}
+for name, contents in refused.items():
+    Path("in", name).write_bytes(contents)
+
+files = [f"in/{name}" for name in [*refused, *marked]]
+options = ["--masks", "masks", "--margin", "0.001", "--out", "again", "--max-score", "1",
+           *(f"--missing={marker}" for marker in markers),
+           *(f"--start={start}" for *_, start in layouts.values())]
+assert subprocess.run([os.environ["PROGRAM"], *options, *files]).returncode == 2
+
+report = {row["file"]: row for row in csv.DictReader(lines("report.csv", "again"))}
+for name, grid in marked.items():
+    row = report[name]
+    assert (row["mask"], row["rows"], row["direction"], float(row["start"])) == layouts[name], row
+    assert lines(f"grids/{name}.csv", "again") == grid_lines(grid), f"the grid for {name} is wrong"
+    measured = [[None if cell in markers else cell for cell in cells] for cells in grid]
+    assert abs(float(row["score"]) - world.score(measured)) < 0.501e-6, row
+
+assert list(csv.reader(lines("undecided.csv", "again")))[1:] == [
+    [long_name, "its grid can't be saved"],
+    ["noise", f"the best score, {report['noise']['score']}, is over the limit"],
+]
+assert sorted(os.listdir("again/grids")) == [f"{name}.csv" for name in marked]
