@@ -11,7 +11,7 @@ Restores ocean temperature grids that were stored as bare lists, with the land l
     reel-19: undecided: 1971.txt (southward, eastward from 0E) is only 0.000000 ahead of 1971.txt (northward, eastward from 0E)
     reel-23: undecided: no mask has exactly 1,024 ocean cells
 
-If you know which starting longitudes were in use, add `--start 0 --start 180` to try only those. Without that, a file of 1440 by 720 cells takes about 2 seconds on four cores, or 4 with `--missing`.
+If you know which starting longitudes were in use, add `--start 0 --start 180` to try only those. Without that, a file of 1440 by 720 cells takes about 2 seconds on four cores, or 4 with a marker or two.
 
 The `--out` folder has to be new or empty. It gets:
 
@@ -38,7 +38,7 @@ The smoothest reading is a best guess. With coarse or noisy grids, or masks that
 - the file has a marker for "not measured" that you haven't named, even just once
 - the file is big-endian, or isn't temperatures at all. Its score is then often over 100, which a limit catches.
 
-**A file of nearly all markers gives little to go on.** A reading with no steps left scores 0, and if it leads, the file is undecided. But one with just a few steps can win by chance, and be restored.
+**A file of nearly all markers gives little to go on.** A reading with no steps left scores 0, and if it wins, the file is undecided. But one with just a few steps can win by chance, and be restored.
 
 ## What's proved
 These hold for any masks, options and file contents.

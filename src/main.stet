@@ -38,6 +38,7 @@ claim before restore_all(files, _, _) {
 
 // Nothing is saved but the grids and the report.
 claim never uses io.save_new except [save_grid, save_report]
+claim never uses save_grid except [restore_file]
 
 type Files = List<cli.File> where it.size > 0
 
@@ -186,6 +187,7 @@ fn restore_file(file: cli.File, search: Search, out: Path) -> Outcome {
 fn save_grid(path: Path, text: Str) -> Bool {
   claim before io.save_new(saved, bytes, _) { saved == path and bytes == text }
   claim if succeeds { result == io.save_new returned _ }
+  claim if succeeds and not result { io.exists failed _ or io.save_new failed _ }
 
   // Only the grid's own name is removed, and only if nothing had that name before the save failed.
   claim before io.remove(removed, _) {

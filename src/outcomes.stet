@@ -75,14 +75,11 @@ pub fn Search.examine(self, contents: [u8]) -> Outcome {
   // The readings that are reported are the best two, and no file is refused without its reason.
   claim (result is :odd_size) == (contents.size % 2 == 1)
   claim match result {
-    :restored(two, _) | :old_reader_differs(two) | :too_few_steps(two) => two.are_best(
-      @known, @starts, stored, @missing,
-    ) and two.runner_up.score - two.best.score > @margin
-    :too_rough(two) => two.are_best(@known, @starts, stored, @missing)
-      and @max_score is some(limit)
-      and two.best.score > limit
-    :too_close(two) => two.are_best(@known, @starts, stored, @missing)
-      and two.runner_up.score - two.best.score <= @margin
+    :restored(two, _) | :old_reader_differs(two) | :too_few_steps(two) =>
+      @has_best(two, stored) and two.runner_up.score - two.best.score > @margin
+    :too_rough(two) =>
+      @has_best(two, stored) and @max_score is some(limit) and two.best.score > limit
+    :too_close(two) => @has_best(two, stored) and two.runner_up.score - two.best.score <= @margin
     :no_mask_fits(count) => count == stored.size
       and every mask in @known { ocean_in(mask.is_ocean) != count }
     :odd_size => true
@@ -112,6 +109,10 @@ pub fn Search.examine(self, contents: [u8]) -> Outcome {
       if is_confirmed { :restored(two, grid) } else { :old_reader_differs(two) }
     }
   }
+}
+
+pub spec fn Search.has_best(self, two: BestTwo, stored: [i16]) -> Bool {
+  two.are_best(@known, @starts, stored, @missing)
 }
 
 fn Search.is_over_limit(self, score: Degrees) -> Bool {
