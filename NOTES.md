@@ -6,13 +6,17 @@ None.
 ## Rules that always hold
 1. A mask is considered only when its ocean cell count equals the file's value count.
 2. Every stored value lands unchanged in exactly one ocean cell.
-3. When the best two readings score within my margin, the file is undecided, and I get no grid for it.
+3. When the best two readings score within my margin, the file is undecided, and I get nothing in grids/ for it.
 4. The reading that's restored is the smoothest of all that my masks and starts allow, and its grid and score are the ones for the mask and order that are reported.
-5. Every grid that I get is the one that the old reader gives for the same mask and order, with land in the same cells.
+5. Every grid that I get is the one that the old reader gives for the same mask and order, with land in the same cells. A partial grid is too, apart from its empty cells.
 6. None of my files is ever changed or removed.
 7. No file is reported as restored unless its grid was saved and its score is within my limit.
 8. A copy of a mask never changes which files are restored, or their grids.
 9. Which number stands for "not measured" makes no difference. If I replace a file's marker with a number that's not in the file, and name that instead, its scores and its status are the same.
+10. Whatever a partial grid shows in a cell, a value or land, every reading within my margin has there too.
+11. Each stored value of a salvaged file is in its partial grid or its list, unchanged, exactly once.
+12. `--salvage` never changes which files are restored, or their grids.
+13. Only a salvaged file gets a partial grid, and a partial grid is never left without its list, even by a kill or a failing disk.
 
 ## Other rules
 - A gap of exactly the margin counts as within it, so a tie is undecided even with a margin of 0. The gap is between the scores as they're reported.
@@ -28,6 +32,11 @@ None.
 - An input that can't be read, or that has an odd number of bytes, is listed as undecided, and the run goes on.
 - The reports are UTF-8. If a name isn't, they show a private-use character for each stray byte, and its grid keeps the name as it was.
 - A file whose grid can't be saved, as when its name would be too long, is undecided, with no grid. The cause goes to standard error, its row in report.csv keeps both readings and `same`, and the run goes on.
-- If the disk fails after a grid has its name, that grid is removed. If it can't be removed either, the run ends with no report, since the report would be untrue.
-- A crash of the old reader ends the run, and so does a report that can't be saved, or an output folder or its grids/ that can't be made.
+- If the disk fails after a grid or a partial grid has its name, it's removed. If it can't be removed either, the run ends with no report, since the report would be untrue.
+- Close readings agree on a cell if they put the same number there, even from different places in the file. Two different markers don't agree.
+- A reading that's exactly the margin behind the best is close, and a share of exactly `--salvage` is enough. Close readings that tie are listed in the order that they're tried.
+- partial/ and doubtful/ are made when a file first needs them. If they can't be, that file's grid can't be saved, and the run goes on.
+- If a partial grid can't be saved, its list is removed. A kill or a failing disk can still leave a list with no partial grid, which doesn't end the run.
+- With `--salvage`, rivals.csv is saved even if it has only its header.
+- A crash of the old reader ends the run, and so does a report or a rivals.csv that can't be saved, or an output folder or its grids/ that can't be made.
 - A second run into the same output folder waits for the first, and is then refused.
