@@ -95,8 +95,8 @@ pub fn Search.examine(self, contents: [u8]) -> Outcome {
   values = stored_values(contents) else return :odd_size
   match readings.choose(@known, @starts, values, @missing, @margin) {
     :no_mask_fits => :no_mask_fits(values.size)
-    :clear(two) | :too_close(two) if @is_over_limit(two.best.score) => :too_rough(two)
-    :too_close(two) => :too_close(two)
+    :clear(two) | :too_close(two, _) if @is_over_limit(two.best.score) => :too_rough(two)
+    :too_close(two, _) => :too_close(two)
     :clear(two) if not two.best.has_steps => :too_few_steps(two)
     :clear(two) => {
       mask = @known[two.best.mask]

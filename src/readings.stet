@@ -13,7 +13,8 @@ pub type Margin = Degrees where it >= 0, "can't be negative"
 pub data Reading { mask: Size, order: Order, score: Degrees, has_steps: Bool = true }
 pub data BestTwo { best: Reading, runner_up: Reading }
 
-pub type Verdict = clear(BestTwo) | too_close(BestTwo) | no_mask_fits
+// The close readings are the best and all that score within the margin of it, smoothest first.
+pub type Verdict = clear(BestTwo) | too_close(BestTwo, close: List<Reading>) | no_mask_fits
 
 // One way that a file might have been made: from this grid, on this mask, in this order.
 pub spec data Origin { mask: Size, order: Order, cells: List<i16?> }
@@ -37,9 +38,13 @@ pub fn choose(
   claim match result {
     :clear(two) =>
       two.are_best(known, starts, stored, missing) and two.runner_up.score - two.best.score > margin
-    :too_close(two) => two.are_best(known, starts, stored, missing)
+    :too_close(two, _) => two.are_best(known, starts, stored, missing)
       and two.runner_up.score - two.best.score <= margin
     :no_mask_fits => every mask in known { ocean_in(mask.is_ocean) != stored.size }
+  }
+
+  claim if result is :too_close(two, close) {
+    two.head(close) and are_close(close, known, starts, stored, missing, margin)
   }
 
   // Every mask has an allowed order, so one that fits always gives a reading.
@@ -78,6 +83,37 @@ pub spec fn BestTwo.are_best(
         grid_score(known[origin.mask], origin.cells, missing).degrees >= @runner_up.score
       }
     }
+}
+
+// Each is a reading of the file that's within the margin of the first, and however else the file
+// might have been made is further behind.
+pub spec fn are_close(
+  close: [Reading],
+  known: [Mask],
+  starts: [Longitude],
+  stored: [i16],
+  missing: [i16],
+  margin: Margin,
+) -> Bool {
+  close.size > 0
+    and every reading in close {
+      reading.is_sound(known, starts, stored, missing) and reading.score - close[0].score <= margin
+    }
+    and every origin: Origin {
+      if origin.explains(known, starts, stored)
+          and grid_score(known[origin.mask], origin.cells, missing).degrees - close[0].score
+            <= margin {
+        any reading in close { reading.stands_for(origin.mask, origin.order, known) }
+      }
+    }
+}
+
+// The list begins with these two, and goes on from smoother to rougher.
+pub spec fn BestTwo.head(self, close: [Reading]) -> Bool {
+  close.size >= 2
+    and close[0] == @best
+    and close[1] == @runner_up
+    and every at in 1..close.size { close[at - 1].score <= close[at].score }
 }
 
 pub fn try_all(known: [Mask], starts: [Longitude], stored: [i16], missing: [i16]) -> List<Reading> {
@@ -198,7 +234,7 @@ pub fn decide(tried: [Reading], margin: Margin) -> Verdict {
 
   claim match result {
     :clear(two) => two.lead(tried) and two.runner_up.score - two.best.score > margin
-    :too_close(two) => two.lead(tried) and two.runner_up.score - two.best.score <= margin
+    :too_close(two, _) => two.lead(tried) and two.runner_up.score - two.best.score <= margin
     :no_mask_fits => tried.is_empty()
   }
 
@@ -207,10 +243,16 @@ pub fn decide(tried: [Reading], margin: Margin) -> Verdict {
     tried.count(reading => reading.score <= two.best.score + margin) == 1
   }
 
+  claim if result is :too_close(two, close) {
+    two.head(close)
+      and is_permutation(close, tried.filter(reading => reading.score - two.best.score <= margin))
+  }
+
   ranked = tried.sorted_by(reading => reading.score.units)
   [best, runner_up, ..] = ranked else return :no_mask_fits
   two = BestTwo { best, runner_up }
-  if two.gap() > margin { :clear(two) } else { :too_close(two) }
+  if two.gap() > margin { return :clear(two) }
+  :too_close(two, ranked.filter(reading => reading.score - best.score <= margin))
 }
 
 pub fn BestTwo.gap(self) -> Degrees { @runner_up.score - @best.score }
