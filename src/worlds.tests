@@ -24,6 +24,15 @@ pub fn any_mask(width: Side, height: Side) -> Mask {
   drawn_mask("any", width, height, (_, _) => Sim.below(3) == 2)
 }
 
+// Swaps two of the mask's cells, which keeps its shape and its ocean count.
+pub fn moved_coast(mask: Mask, name: Str = "moved") -> Mask {
+  var is_ocean = copy mask.is_ocean
+  is_ocean.swap(Sim.below(is_ocean.size), Sim.below(is_ocean.size))
+  drawn_mask(name, mask.width, mask.height, (row, column) => {
+    not is_ocean[row * mask.width + column]
+  })
+}
+
 pub fn any_order(mask: Mask) -> Order {
   Order {
     rows: sim.one_of(RowOrder.all),
