@@ -93,6 +93,10 @@ fn Mask.has_coast_of(self, other: Mask) -> Bool {
   @ocean_count() == other.ocean_count() and @width == other.width and @is_ocean == other.is_ocean
 }
 
+pub fn Mask.has_shape_of(self, other: Mask) -> Bool {
+  @width == other.width and @height == other.height
+}
+
 // A name that isn't UTF-8 has stand-in characters, which sort differently from its bytes.
 fn Mask.name_bytes(self) -> List<u8> { system.raw_name_bytes(@name) }
 
