@@ -4,6 +4,7 @@ import ./grids { Grid }
 import ./masks { Mask }
 import ./outcomes { Outcome }
 import ./readings { BestTwo, Reading }
+import ./salvage { Partial }
 
 type Temperature = Decimal(2)
 
@@ -59,18 +60,42 @@ pub fn explain(outcome: Outcome, known: [Mask]) -> Text {
 }
 
 // Returns a line for each row, in degrees, with NaN on land.
-pub fn grid_csv(grid: Grid) -> Text {
+pub fn grid_csv(grid: Grid) -> Text { cells_csv(grid, _ => true) }
+
+// Returns the best reading's grid, with an empty field for each doubtful cell.
+pub fn partial_csv(partial: Partial) -> Text {
+  cells_csv(partial.best, at => not partial.is_doubtful[at])
+}
+
+// Returns a line for each cell that `partial_csv` leaves empty.
+pub fn doubtful_csv(partial: Partial) -> Text {
+  var text = "row,column,best\n"
+  for at, cell in partial.best.cells {
+    if not partial.is_doubtful[at] { continue }
+    text.add("{at / partial.best.width + 1},{at % partial.best.width + 1},")
+    add_cell(edit text, cell)
+    text.push('\n')
+  }
+
+  text
+}
+
+fn cells_csv(grid: Grid, is_shown: fn(Int) -> Bool) -> Text {
   var text = ""
-  for row in grid.cells.chunks(grid.width) {
-    for column, cell in row {
+  for row, cells in grid.cells.chunks(grid.width) {
+    for column, cell in cells {
       if column > 0 { text.push(',') }
-      if cell is some(value) { text.add("{Temperature.units(value)}") } else { text.add("NaN") }
+      if is_shown(row * grid.width + column) { add_cell(edit text, cell) }
     }
 
     text.push('\n')
   }
 
   text
+}
+
+fn add_cell(edit text: Text, cell: i16?) {
+  if cell is some(value) { text.add("{Temperature.units(value)}") } else { text.add("NaN") }
 }
 
 fn describe(reading: Reading, known: [Mask]) -> Text {

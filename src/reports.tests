@@ -1,4 +1,5 @@
 import ./scanning { Order }
+import ./worlds { Side }
 
 expect grid_csv(Grid { width: 2, cells: [2850, none, -5, 0] }) == "28.50,NaN\n-0.05,0.00\n"
 
@@ -7,6 +8,34 @@ test "every value that a file can hold reads back from its text" {
   lines = grid_csv(Grid { width: 1, cells }).lines().map(line => Text(line))
   expect lines.size == cells.size
   for at, line in lines { expect line.to_float() == F64(at - 32_768) / 100.0 }
+}
+
+test "a doubtful cell is empty in the partial grid, and listed in map order" {
+  partial = Partial {
+    best: Grid { width: 3, cells: [2850, none, -5, none, -999, 0] },
+    is_doubtful: [false, true, true, false, false, true],
+  }
+
+  expect partial_csv(partial) == "28.50,,\nNaN,-9.99,\n"
+  expect doubtful_csv(partial) == "row,column,best\n1,2,NaN\n1,3,-0.05\n2,3,0.00\n"
+}
+
+test "the list fills each of a partial grid's gaps once, and gives the whole grid" (
+  width: Side,
+  height: Side,
+  cells: [i16?; 36],
+  is_doubtful: [Bool; 36],
+) {
+  best = Grid { width, cells: cells[..width * height] }
+  partial = Partial { best, is_doubtful: is_doubtful[..width * height] }
+  var rows = partial_csv(partial).lines().map(line => line.split(',').map(field => Text(field)))
+  for line in doubtful_csv(partial).lines()[1..] {
+    [row, column, value] = line.split(',').list() else panic("a line has three fields")
+    (some(down), some(across)) = (row.to_int(), column.to_int()) else panic("a place is a number")
+    expect replace(edit rows[down - 1][across - 1], Text(value)) == ""
+  }
+
+  expect rows.map(fields => fields.join(",") + "\n").join("") == grid_csv(best)
 }
 
 test "each file is reported, and listed as undecided unless it has a grid" {
