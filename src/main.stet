@@ -1,5 +1,5 @@
 // coastline --masks FOLDER --margin DEGREES --out FOLDER [--start LONGITUDE]...
-//   [--missing VALUE]... [--max-score DEGREES] FILE...
+//   [--missing VALUE]... [--max-score DEGREES] [--salvage PERCENT] FILE...
 import cli
 import error
 import io
@@ -9,12 +9,22 @@ import ./masks { Mask }
 import ./outcomes { Outcome, ScoreLimit, Search }
 import ./readings { Margin }
 import ./reports { Report }
+import ./salvage { Partial, Threshold }
 import ./scanning { Longitude }
 
 // None of the user's files is ever changed or removed. The only way to write is to save under a new
-// name, and the only thing that's removed is what a failed save of a grid left.
-claim never uses files except [files.read, io.make_folders, io.lock, io.save_new, io.remove]
-claim never uses io.remove except [save_grid]
+// name, and all that's removed is what a failed save left, and the list for a partial grid that
+// couldn't be saved.
+claim never uses files except [
+  files.read,
+  io.make_folders,
+  io.lock,
+  io.save_new,
+  io.remove,
+  io.sync_parent,
+]
+
+claim never uses io.remove except [try_save, save_partial]
 
 // A file is only ever examined with the masks and options that the user gave.
 claim before Search.examine(search, _) {
@@ -23,6 +33,7 @@ claim before Search.examine(search, _) {
       and search.margin == options.margin
       and search.missing == options.missing
       and search.max_score == options.max_score
+      and search.salvage == options.salvage
       and any load_masks(folder) returned known {
         folder == options.masks.path() and search.known == masks.without_copies(known)
       }
@@ -36,9 +47,9 @@ claim before restore_all(files, _, _) {
   any cli.read<Options>(_, _, _, _, _) returned options { files == options.files }
 }
 
-// Nothing is saved but the grids and the report.
-claim never uses io.save_new except [save_grid, save_report]
-claim never uses save_grid except [restore_file]
+// Nothing is saved but the files' results and the report.
+claim never uses io.save_new except [try_save, save_report]
+claim never uses try_save except [restore_file]
 
 type Files = List<cli.File> where it.size > 0
 
@@ -51,6 +62,7 @@ data Options {
   starts: List<Longitude>,  // a known starting longitude, in degrees east (default: every column)
   missing: List<i16>,       // a stored number that means "not measured", such as -999
   max_score: ScoreLimit?,   // leave a file undecided if its best score is above this
+  salvage: Threshold?,      // keep what a file's close readings agree on, if it's this much of it
 }
 
 Options is cli.Cli {
@@ -60,7 +72,8 @@ Options is cli.Cli {
   out as "--out FOLDER",
   starts as "--start LONGITUDE",
   missing as "--missing VALUE",
-  max_score as "--max-score DEGREES"
+  max_score as "--max-score DEGREES",
+  salvage as "--salvage PERCENT"
 }
 
 const trouble: u8 = 2
@@ -88,6 +101,7 @@ fn run(options: Options) -> u8 {
     margin: options.margin,
     missing: options.missing,
     max_score: options.max_score,
+    salvage: options.salvage,
   }
 
   // An earlier run's grid could pass for this run's, even if its file is now undecided.
@@ -133,6 +147,7 @@ fn restore_all(files: [cli.File], search: Search, out: Path) -> u8 {
   claim if succeeds {
     (result == 2) == any restore_file(_, _, _) returned outcome {
       outcome is :old_reader_differs(_) | :unreadable(_) | :unsaved(_)
+        or outcome is :disputed(_, _, :old_reader_differs | :unsaved)
     }
   }
 
@@ -160,36 +175,86 @@ fn restore_file(file: cli.File, search: Search, out: Path) -> Outcome {
   claim if succeeds {
     match result {
       :unreadable(_) => io.read failed _
-      :unsaved(two) => save_grid returned false
+      :unsaved(two) => try_save returned false
         and last Search.examine(_, _) returned :restored(found, _)
         and found == two
+      :disputed(two, close, :unsaved) => save_partial returned false
+        and last Search.examine(_, _) returned :disputed(found, rivals, :salvaged(_, _))
+        and found == two
+        and rivals == close
       else => last Search.examine(_, _) returned outcome and outcome == result
     }
   }
 
-  // A file is only restored once its grid is saved, and nothing else is saved.
-  claim before save_grid(path, text) {
-    last Search.examine(_, _) returned outcome
-      and outcome is :restored(_, grid)
-      and text == reports.grid_csv(grid)
-      and path == grid_path(file, out)
+  // A file is only restored or salvaged once its results are saved, and nothing else is saved.
+  claim before try_save(path, text) {
+    last Search.examine(_, _) returned outcome and match outcome {
+      :restored(_, grid) => path == grid_path(file, out) and text == reports.grid_csv(grid)
+      :disputed(_, _, :salvaged(_, partial)) => (path == list_path(file, out)
+          and text == reports.doubtful_csv(partial))
+        or (path == partial_path(file, out) and text == reports.partial_csv(partial))
+      else => false
+    }
   }
 
-  claim if succeeds and result is :restored(_, _) { save_grid returned true }
+  claim if succeeds and result is :restored(_, _) { try_save returned true }
+  claim if succeeds and result is :disputed(_, _, :salvaged(_, _)) { save_partial returned true }
 
   contents = io.read(file.path()) catch e { return :unreadable("{e.unquoted()}") }
   outcome = search.examine(contents)
-  :restored(two, grid) = outcome else return outcome
-  if save_grid(grid_path(file, out), reports.grid_csv(grid)) { outcome } else { :unsaved(two) }
+  match outcome {
+    :restored(two, grid) => if try_save(grid_path(file, out), reports.grid_csv(grid)) {
+      outcome
+    } else {
+      :unsaved(two)
+    }
+    :disputed(two, close, :salvaged(_, partial)) => if save_partial(file, partial, out) {
+      outcome
+    } else {
+      :disputed(two, close, :unsaved)
+    }
+    else => outcome
+  }
 }
 
-// Returns false if the grid can't be saved, once it has logged why and made sure that none is left.
-fn save_grid(path: Path, text: Str) -> Bool {
+// Returns false if the partial grid or its list can't be saved. The list comes first and goes last,
+// so that the grid is never without it.
+fn save_partial(file: cli.File, partial: Partial, out: Path) -> Bool {
+  list = list_path(file, out)
+  grid = partial_path(file, out)
+
+  // A list that's left by itself belies nothing, so its trouble never ends the run.
+  {
+    io.make_folders("{out}/doubtful")
+    io.make_folders("{out}/partial")
+    if not try_save(list, reports.doubtful_csv(partial)) { return false }
+  } catch e {
+    log_failure(e)
+    return false
+  }
+
+  if try_save(grid, reports.partial_csv(partial)) { return true }
+
+  // Without the sync, a power cut could bring back a grid that was just removed.
+  {
+    if not io.exists(grid) {
+      io.sync_parent(grid)
+      io.remove(list)
+    }
+  } catch e {
+    log_failure(e)
+  }
+
+  false
+}
+
+// Returns false if the text can't be saved, once it has logged why and made sure that none is left.
+fn try_save(path: Path, text: Str) -> Bool {
   claim before io.save_new(saved, bytes, _) { saved == path and bytes == text }
   claim if succeeds { result == io.save_new returned _ }
   claim if succeeds and not result { io.exists failed _ or io.save_new failed _ }
 
-  // Only the grid's own name is removed, and only if nothing had that name before the save failed.
+  // Only that name is removed, and only if nothing had that name before the save failed.
   claim before io.remove(removed, _) {
     removed == path and io.exists(path) returned false and io.save_new failed _
   }
@@ -199,10 +264,10 @@ fn save_grid(path: Path, text: Str) -> Bool {
     was_free = not io.exists(path)
     io.save_new(path, text)
   } catch e {
-    Log.line("coastline: {system.unquoted_line("{e}")}")
+    log_failure(e)
 
-    // A disk can fail after the grid has its name. But if the disk ignores case, a name that was
-    // already taken is another file's grid.
+    // A disk can fail after the text has its name. But if the disk ignores case, a name that was
+    // already taken is another file's result.
     if was_free and e.reason is not :exists {
       io.remove(path) catch stuck {
         if io.exists(path) { fail stuck }
@@ -215,7 +280,11 @@ fn save_grid(path: Path, text: Str) -> Bool {
   true
 }
 
+fn log_failure(failure: io.Error) { Log.line("coastline: {system.unquoted_line("{failure}")}") }
+
 fn grid_path(file: cli.File, out: Path) -> Path { "{out}/grids/{base_name(file)}.csv" }
+fn partial_path(file: cli.File, out: Path) -> Path { "{out}/partial/{base_name(file)}.csv" }
+fn list_path(file: cli.File, out: Path) -> Path { "{out}/doubtful/{base_name(file)}.csv" }
 
 // The report comes last, so a folder that has one is complete.
 fn save_report(take report: Report, out: Path) {
@@ -237,7 +306,9 @@ fn exit_code(outcome: Outcome) -> u8 {
   match outcome {
     :restored(_, _) => 0
     :too_rough(_) | :too_close(_) | :too_few_steps(_) | :no_mask_fits(_) | :odd_size => 1
+    :disputed(_, _, :too_few_steps | :shapes_differ | :too_little_agreed(_) | :salvaged(_, _)) => 1
     :old_reader_differs(_) | :unreadable(_) | :unsaved(_) => trouble
+    :disputed(_, _, :old_reader_differs | :unsaved) => trouble
   }
 }
 

@@ -176,6 +176,11 @@ test "a bad value names its option, and nothing is written" with scenarios {
       ("--missing", "32768"),
       ("--missing", "-32769"),
       ("--missing", "-9.99"),
+      ("--salvage", "0"),
+      ("--salvage", "-5"),
+      ("--salvage", "100.000001"),
+      ("--salvage", "0.0000001"),
+      ("--salvage", "90%"),
     ] {
       ran = run_command("{monthly} {option} {value} jan")
       expect ran.exit_code == 2 and ran.stdout == "" and ran.stderr.lines()[0].contains(option)
@@ -419,4 +424,167 @@ test "whatever fails, my files are kept, and a folder with a report is complete"
 
 test "two runs never mix their results in one folder" with scenarios {
   with_archive(() => check_concurrent("{usual} in/sea", "{usual} in/flat"))
+}
+
+// Two masks that differ by one island, a file that's too close to decide and one that isn't.
+const island_map = "..##....\n.#......\n....#...\n##....##\n"
+const moved_map = "..##....\n..#.....\n....#...\n##....##\n"
+const third_map = "..##....\n.#......\n.....#..\n##....##\n"
+const close_jan = "30<0R0L0A0:060D0Q0V0P0C0;0=0D0L0U0Q0G0?0L0V0]0X0"
+const clear_feb = "30:0S0I0>06060H0P0T0M0F0>0<0B0I0R0Q0F0@0M0X0^0V0"
+
+const near_tie = "1971.txt (southward, eastward from 0E) is only 0.000167 ahead of "
+  + "1985.txt (southward, eastward from 0E)"
+
+const jan_salvaged = "jan: undecided: {near_tie}; salvaged 23 of 24 measured values\n"
+const feb_clear = "feb: restored: 1971.txt (southward, eastward from 0E) leads by 0.007790\n"
+const jan_list = "row,column,best\n2,2,NaN\n2,3,123.56\n"
+const jan_partial = """
+  123.39,123.48,NaN,NaN,123.70,123.64,123.53,123.46
+  123.42,,,123.69,123.74,123.68,123.55,123.47
+  123.49,123.56,123.64,123.73,NaN,123.69,123.59,123.51
+  NaN,NaN,123.64,123.74,123.81,123.76,NaN,NaN
+
+  """
+
+const islands = "--masks masks --out out --start 0"
+
+fn with_islands(scene: fn()) {
+  scenarios.run(
+    main,
+    autostart: false,
+    files: [
+      ("masks/1971.txt", island_map),
+      ("masks/1985.txt", moved_map),
+      ("jan", close_jan),
+      ("feb", clear_feb),
+    ],
+    scene,
+  )
+}
+
+// Returns the folders that have a result for this file.
+fn results_of(name: Str) -> List<Str> {
+  ["grids", "partial", "doubtful"].filter(
+    folder => read_file("out/{folder}/{name}.csv") is not none
+  )
+}
+
+test "a salvaged file stays undecided, and gets a partial grid and a list" with scenarios {
+  with_islands(() => {
+    write_file("mar", close_jan[..46])
+    expect run_command("{islands} --margin 0.002 --salvage 90 jan feb mar") == CommandResult {
+      exit_code: 1,
+      stdout: "{jan_salvaged}{feb_clear}mar: undecided: no mask has exactly 23 ocean cells\n",
+    }
+
+    expect read_file("out/partial/jan.csv") == jan_partial
+    expect read_file("out/doubtful/jan.csv") == jan_list
+    expect results_of("jan") == ["partial", "doubtful"]
+    expect results_of("feb") == ["grids"] and results_of("mar") == []
+    expect row_of("jan", "out/report.csv")[..2] == ["undecided", "same"]
+    expect read_file("out/undecided.csv") is some(list)
+      and list.lines()[1] == "jan,\"{near_tie}; salvaged 23 of 24 measured values\""
+  })
+}
+
+test "a third reading counts once the margin reaches it, even above the limit" with scenarios {
+  with_islands(() => {
+    write_file("masks/1990.txt", third_map)
+    expect run_command("{islands} --margin 0.001124 --salvage 100 jan") == CommandResult {
+      exit_code: 1,
+      stdout: "jan: undecided: {near_tie}; not salvaged: "
+        + "the close readings agree on 23 of 24 measured values\n",
+    }
+
+    row = row_of("jan", "out/report.csv")
+    expect row[..2] == ["undecided", ""] and results_of("jan") == []
+    for at, limit in ["", "--max-score {row[6]} "] {
+      expect run_command(
+        "--masks masks --out o{at} --start 0 --margin 0.001125 --salvage 90 {limit}jan"
+      ) == CommandResult { exit_code: 1, stdout: jan_salvaged.replace("23 of", "22 of") }
+    }
+  })
+}
+
+test "markers aren't counted, and an agreed one is written like any value" with scenarios {
+  with_islands(() => {
+    write_file("jan", "30<0R0~~~~:060D0Q0V0P0C0;0=0D0L0U0Q0G0?0L0~~~~X0")
+    write_file("feb", "30<0R0~~~~~~60D0Q0V0P0C0;0=0D0L0U0Q0G0?0L0~~~~X0")
+    expect run_command("{islands} --margin 0.003 --missing 32382 --salvage 95 jan feb")
+      == CommandResult {
+        exit_code: 1,
+        stdout: """
+          jan: undecided: 1971.txt (southward, eastward from 0E) is only 0.000199 ahead of 1985.txt (southward, eastward from 0E); salvaged 19 of 20 measured values
+          feb: undecided: 1985.txt (southward, eastward from 0E) is only 0.000077 ahead of 1971.txt (southward, eastward from 0E); not salvaged: the close readings agree on 18 of 19 measured values
+
+          """,
+      }
+
+    expect read_file("out/partial/jan.csv") is some(grid)
+      and grid.starts_with("123.39,123.48,NaN,NaN,123.70,323.82,323.82,123.46\n")
+  })
+}
+
+test "a file that's too rough gets no ending, and one with no steps isn't salvaged" with scenarios {
+  with_islands(() => {
+    write_file("noise", "P0]0s030k0O060D0>0_0l0O0`0u0=0y0O010K0d0S0G0a0D0")
+    write_file("ice", "~~~~S0~~~~~~~~~~~~~~M0C0>0~~~~~~S0~~~~~~~~~~~~~~")
+    expect run_command(
+      "{islands} --margin 0.05 --missing 32382 --max-score 0.1 --salvage 1 noise ice"
+    )
+      == CommandResult {
+        exit_code: 1,
+        stdout: """
+          noise: undecided: the best score, 0.310642, is over the limit
+          ice: undecided: 1971.txt (northward, eastward from 0E) is only 0.035355 ahead of 1985.txt (southward, westward from 0E); not salvaged: too few measured cells touch
+
+          """,
+      }
+
+    expect results_of("noise") == [] and results_of("ice") == []
+    expect row_of("ice", "out/report.csv")[1] == ""
+  })
+}
+
+test "a file isn't salvaged if a close mask has another shape" with scenarios {
+  with_islands(() => {
+    write_file("two/1971.txt", island_map)
+    write_file("two/coarse.txt", "......\n".repeat(4))
+    expect run_command("--masks two --margin 0.1 --out out --start 0 --salvage 1 jan")
+      == CommandResult {
+        exit_code: 1,
+        stdout: "jan: undecided: 1971.txt (southward, eastward from 0E) is only 0.014214 ahead of "
+          + "1971.txt (southward, westward from 0E); not salvaged: the close masks differ in shape\n",
+      }
+
+    expect row_of("jan", "out/report.csv")[1] == "" and results_of("jan") == []
+  })
+}
+
+test "a file isn't salvaged if the old reader differs" with scenarios, OldReader = FaultyReader {} {
+  with_islands(() => {
+    write_file(
+      "north",
+      [close_jan[40..], close_jan[26..40], close_jan[12..26], close_jan[..12]].join(""),
+    )
+    reason = "{near_tie.replace("southward", "northward")}; not salvaged: the old reader differs"
+    expect run_command("{islands} --margin 0.002 --salvage 90 north jan")
+      == CommandResult { exit_code: 2, stdout: "north: undecided: {reason}\n{jan_salvaged}" }
+    expect row_of("north", "out/report.csv")[1] == "differs" and results_of("north") == []
+  })
+}
+
+test "a name that's too long for a partial grid doesn't stop the other files" with scenarios {
+  with_islands(() => {
+    long = "n".repeat(252)
+    write_file(long, close_jan)
+    expect run_command("{islands} --margin 0.002 --salvage 90 {long} jan") == CommandResult {
+      exit_code: 2,
+      stdout: "{long}: undecided: {near_tie}; not salvaged: its grid can't be saved\n{jan_salvaged}",
+      stderr: "coastline: \"out/doubtful/{long}.csv\": the path or the operation is invalid\n",
+    }
+
+    expect row_of(long, "out/report.csv") == row_of("jan", "out/report.csv")
+  })
 }

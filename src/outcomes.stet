@@ -1,7 +1,8 @@
 // What becomes of one file: a restored grid, or a reason why there's none.
 import ./grids { Grid }
 import ./masks { Mask, ocean_in, ocean_values }
-import ./readings { BestTwo, Margin, Origin }
+import ./readings { BestTwo, Margin, Origin, Reading }
+import ./salvage { Ending, Threshold }
 import ./scanning { Longitude, is_only_grid }
 import ./smoothness { Degrees, grid_score }
 
@@ -13,12 +14,15 @@ pub data Search {
   margin: Margin,
   missing: List<i16> = [],
   max_score: ScoreLimit? = none,
+  salvage: Threshold? = none,
 }
 
+// A file that's too close to decide is disputed if the user asked to salvage it.
 pub type Outcome =
   | restored(BestTwo, Grid)
   | too_rough(BestTwo)
   | too_close(BestTwo)
+  | disputed(BestTwo, close: List<Reading>, Ending)
   | too_few_steps(BestTwo)
   | no_mask_fits(value_count: Int)
   | odd_size
@@ -79,7 +83,8 @@ pub fn Search.examine(self, contents: [u8]) -> Outcome {
       @has_best(two, stored) and two.runner_up.score - two.best.score > @margin
     :too_rough(two) =>
       @has_best(two, stored) and @max_score is some(limit) and two.best.score > limit
-    :too_close(two) => @has_best(two, stored) and two.runner_up.score - two.best.score <= @margin
+    :too_close(two) | :disputed(two, _, _) =>
+      @has_best(two, stored) and two.runner_up.score - two.best.score <= @margin
     :no_mask_fits(count) => count == stored.size
       and every mask in @known { ocean_in(mask.is_ocean) != count }
     :odd_size => true
@@ -87,7 +92,10 @@ pub fn Search.examine(self, contents: [u8]) -> Outcome {
   }
 
   // Being over the limit comes before any other reason.
-  claim if result is :too_close(two) | :too_few_steps(two) | :old_reader_differs(two)
+  claim if result is :too_close(two)
+        | :disputed(two, _, _)
+        | :too_few_steps(two)
+        | :old_reader_differs(two)
       and @max_score is some(limit) {
     two.best.score <= limit
   }
@@ -96,7 +104,10 @@ pub fn Search.examine(self, contents: [u8]) -> Outcome {
   match readings.choose(@known, @starts, values, @missing, @margin) {
     :no_mask_fits => :no_mask_fits(values.size)
     :clear(two) | :too_close(two, _) if @is_over_limit(two.best.score) => :too_rough(two)
-    :too_close(two, _) => :too_close(two)
+    :too_close(two, close) => {
+      threshold = @salvage else return :too_close(two)
+      :disputed(two, close, salvage.attempt(close, @known, values, @missing, threshold))
+    }
     :clear(two) if not two.best.has_steps => :too_few_steps(two)
     :clear(two) => {
       mask = @known[two.best.mask]

@@ -4,7 +4,7 @@ import ./grids { Grid }
 import ./masks { Mask }
 import ./outcomes { Outcome }
 import ./readings { BestTwo, Reading }
-import ./salvage { Partial }
+import ./salvage { Ending, Partial, Share }
 
 type Temperature = Decimal(2)
 
@@ -24,9 +24,11 @@ pub fn Report.new() -> Report {
 
 pub fn Report.add(edit self, name: Str, outcome: Outcome, known: [Mask]) {
   (old_reader, two): (Str, BestTwo?) = match outcome {
-    :restored(two, _) | :unsaved(two) => ("same", two)
-    :old_reader_differs(two) => ("differs", two)
+    :restored(two, _) | :unsaved(two) | :disputed(two, _, :salvaged(_, _) | :unsaved) =>
+      ("same", two)
+    :old_reader_differs(two) | :disputed(two, _, :old_reader_differs) => ("differs", two)
     :too_rough(two) | :too_close(two) | :too_few_steps(two) => ("", two)
+    :disputed(two, _, :too_few_steps | :shapes_differ | :too_little_agreed(_)) => ("", two)
     :no_mask_fits(_) | :odd_size | :unreadable(_) => ("", none)
   }
 
@@ -48,8 +50,8 @@ pub fn explain(outcome: Outcome, known: [Mask]) -> Text {
   match outcome {
     :restored(two, _) => "{describe(two.best, known)} leads by {two.gap()}"
     :too_rough(two) => "the best score, {two.best.score}, is over the limit"
-    :too_close(two) =>
-      "{describe(two.best, known)} is only {two.gap()} ahead of {describe(two.runner_up, known)}"
+    :too_close(two) => describe_gap(two, known)
+    :disputed(two, _, ending) => "{describe_gap(two, known)}; {describe_ending(ending)}"
     :too_few_steps(_) => "too few measured cells touch"
     :no_mask_fits(count) => "no mask has exactly {count.with_noun("ocean cell", "ocean cells")}"
     :odd_size => "the file ends in the middle of a value"
@@ -96,6 +98,25 @@ fn cells_csv(grid: Grid, is_shown: fn(Int) -> Bool) -> Text {
 
 fn add_cell(edit text: Text, cell: i16?) {
   if cell is some(value) { text.add("{Temperature.units(value)}") } else { text.add("NaN") }
+}
+
+fn describe_gap(two: BestTwo, known: [Mask]) -> Text {
+  "{describe(two.best, known)} is only {two.gap()} ahead of {describe(two.runner_up, known)}"
+}
+
+fn describe_ending(ending: Ending) -> Text {
+  match ending {
+    :too_few_steps => "not salvaged: too few measured cells touch"
+    :shapes_differ => "not salvaged: the close masks differ in shape"
+    :too_little_agreed(share) => "not salvaged: the close readings agree on {describe_share(share)}"
+    :old_reader_differs => "not salvaged: the old reader differs"
+    :unsaved => "not salvaged: its grid can't be saved"
+    :salvaged(share, _) => "salvaged {describe_share(share)}"
+  }
+}
+
+fn describe_share(share: Share) -> Text {
+  "{share.agreed.with_commas()} of {share.measured.with_commas()} measured values"
 }
 
 fn describe(reading: Reading, known: [Mask]) -> Text {

@@ -38,6 +38,9 @@ test "the list fills each of a partial grid's gaps once, and gives the whole gri
   expect rows.map(fields => fields.join(",") + "\n").join("") == grid_csv(best)
 }
 
+expect describe_share(Share { agreed: 1024, measured: 1_000_000 })
+  == "1,024 of 1,000,000 measured values"
+
 test "each file is reported, and listed as undecided unless it has a grid" {
   known = [Mask.parse("old", "...."), Mask.parse("new", ".".repeat(16))]
   two = BestTwo {

@@ -4,7 +4,7 @@ import ./grids { Grid }
 import ./masks { Mask }
 import ./readings { Reading }
 
-type Percentage = Decimal(6)
+pub type Percentage = Decimal(6)
 pub type Threshold = Percentage where 0 < it <= 100, "must be above 0 and at most 100"
 
 // How many of a file's measured values are in cells that aren't doubtful, and how many it has.
