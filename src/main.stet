@@ -122,10 +122,11 @@ fn restore_all(files: [cli.File], search: Search, out: Path) -> u8 {
   }
 
   claim before restore_file(file, _, _) { files.get(restore_file.calls.size) == file }
-  claim before save_report(_, _) { Report.add.calls.size == files.size }
+  claim before save_report(_, _, _) { Report.add.calls.size == files.size }
+  claim before save_report(_, _, with_rivals) { with_rivals == (search.salvage is not none) }
 
   // The report that's saved is the one that they were all added to.
-  claim before save_report(saved, _) {
+  claim before save_report(saved, _, _) {
     Report.new.calls.size == 1
       and (files.is_empty()
         or last Report.add(filled, _, _, _) returned _ and identical(saved, filled))
@@ -162,7 +163,7 @@ fn restore_all(files: [cli.File], search: Search, out: Path) -> u8 {
     Console.print(printf.replace_control_chars(summary))
   }
 
-  save_report(report, out)
+  save_report(report, out, with_rivals: search.salvage is not none)
   worst
 }
 
@@ -287,18 +288,20 @@ fn partial_path(file: cli.File, out: Path) -> Path { "{out}/partial/{base_name(f
 fn list_path(file: cli.File, out: Path) -> Path { "{out}/doubtful/{base_name(file)}.csv" }
 
 // The report comes last, so a folder that has one is complete.
-fn save_report(take report: Report, out: Path) {
-  // Both of this report's lists are saved, and the full one last.
+fn save_report(take report: Report, out: Path, with_rivals: Bool) {
+  // This report's lists are saved, and the full one last.
   claim before Report.finish(finished) { identical(finished, report) }
   claim if succeeds {
-    last Report.finish(_) returned (all, undecided)
+    last Report.finish(_) returned (all, undecided, rivals)
       and io.save_new(_, undecided) returned _
+      and (not with_rivals or io.save_new(_, rivals) returned _)
       and last io.save_new(_, text, _) returned _
       and text == all
   }
 
-  (all, undecided) = report.finish()
+  (all, undecided, rivals) = report.finish()
   io.save_new("{out}/undecided.csv", undecided)
+  if with_rivals { io.save_new("{out}/rivals.csv", rivals) }
   io.save_new("{out}/report.csv", all)
 }
 

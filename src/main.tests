@@ -588,3 +588,38 @@ test "a name that's too long for a partial grid doesn't stop the other files" wi
     expect row_of(long, "out/report.csv") == row_of("jan", "out/report.csv")
   })
 }
+
+const rivals_header = "file,mask,rows,direction,start,score"
+
+test "rivals.csv has each close reading of each file that got an ending" with scenarios {
+  with_islands(() => {
+    write_file("masks/1990.txt", third_map)
+    write_file("flat", "30".repeat(24))
+    write_file("mar", close_jan[..46])
+    _ = run_command("{islands} --margin 0.001125 --salvage 92 jan mar flat feb")
+    rivals = read_file("out/rivals.csv") else panic("it wasn't saved")
+    expect rivals.lines()[..4] == [
+      rivals_header,
+      "jan,1971.txt,southward,eastward,0,0.064780",
+      "jan,1985.txt,southward,eastward,0,0.064947",
+      "jan,1990.txt,southward,eastward,0,0.065905",
+    ]
+
+    // All of its readings tie, and the first two are still the ones in the report.
+    ties = rivals.lines()[4..]
+    row = row_of("flat", "out/report.csv")
+    expect ties.size == 12 and Set.of(ties.map(line => Text(line))).size == 12
+    expect ties[0] == "flat,{row[2..7].join(",")}" and ties[1] == "flat,{row[7..].join(",")}"
+  })
+}
+
+test "rivals.csv is saved with --salvage, even if it's empty, and not without" with scenarios {
+  with_islands(() => {
+    expect run_command("{islands} --margin 0.002 jan")
+      == CommandResult { exit_code: 1, stdout: "jan: undecided: {near_tie}\n" }
+    expect read_file("out/rivals.csv") is none and results_of("jan") == []
+    expect run_command("--masks masks --out o --start 0 --margin 0.002 --salvage 90 feb")
+      == CommandResult { stdout: feb_clear }
+    expect read_file("o/rivals.csv") == "{rivals_header}\n"
+  })
+}

@@ -41,7 +41,7 @@ test "a file of nothing but markers ties with itself" {
 }
 
 // Returns the outcome as the user sees it, apart from the grid.
-fn reported(search: Search, values: [i16]) -> (Text, Text) {
+fn reported(search: Search, values: [i16]) -> (Text, Text, Text) {
   var report = Report.new()
   report.add("file", search.examine(file_of(values)), search.known)
   report.finish()

@@ -8,18 +8,21 @@ import ./salvage { Ending, Partial, Share }
 
 type Temperature = Decimal(2)
 
-// The lists of all the files so far, and of those that have no grid.
-pub type Report { all: csv.Writer, undecided: csv.Writer }
+// The lists of all the files so far, of those that have no grid, and of the disputed ones'
+// readings.
+pub type Report { all: csv.Writer, undecided: csv.Writer, rivals: csv.Writer }
 
 const reading_columns: List<Text> = ["mask", "rows", "direction", "start", "score"]
 
 pub fn Report.new() -> Report {
   var all = csv.Writer.for_programs(',', line_ending: :lf)
   var undecided = csv.Writer.for_programs(',', line_ending: :lf)
+  var rivals = csv.Writer.for_programs(',', line_ending: :lf)
   first_columns: List<Text> = ["file", "status", "old_reader"]
   all.write_row(first_columns + reading_columns + reading_columns.map(name => "runner_up_{name}"))
   undecided.write_row(["file", "reason"])
-  Report { all, undecided }
+  rivals.write_row(first_columns[..1] + reading_columns)
+  Report { all, undecided, rivals }
 }
 
 pub fn Report.add(edit self, name: Str, outcome: Outcome, known: [Mask]) {
@@ -37,10 +40,17 @@ pub fn Report.add(edit self, name: Str, outcome: Outcome, known: [Mask]) {
     first_cells + reading_cells(two?.best, known) + reading_cells(two?.runner_up, known)
   )
   if outcome is not :restored(_, _) { @undecided.write_row([name, explain(outcome, known)]) }
+  if outcome is :disputed(_, close, _) {
+    for reading in close {
+      @rivals.write_row(first_cells[..1] + reading_cells(reading, known))
+    }
+  }
 }
 
-// Returns the two lists as CSV: all the files, and the undecided ones.
-pub fn Report.finish(take self) -> (Text, Text) { (@all.take_text(), @undecided.take_text()) }
+// Returns the lists as CSV: all the files, the undecided ones, and the close readings.
+pub fn Report.finish(take self) -> (Text, Text, Text) {
+  (@all.take_text(), @undecided.take_text(), @rivals.take_text())
+}
 
 pub fn status(outcome: Outcome) -> Str {
   if outcome is :restored(_, _) { "restored" } else { "undecided" }
