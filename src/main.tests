@@ -311,11 +311,11 @@ test "a name that's too long for a grid doesn't stop the other files" with scena
 
 // Runs the command once for each call that it makes to the disk, with that call failing and as many
 // of the next as `more`. `check` gets each run's output folder and result.
-fn fail_each_disk_call(files: Str, more: Int, check: fn(Str, CommandResult)) {
+fn fail_each_disk_call(arguments: Str, more: Int, check: fn(Str, CommandResult)) {
   var call = 0
   loop {
     scenarios.main_host().edit_disk(disk => { disk.failing_calls = [call] + List.filled(more, 0) })
-    ran = run_command("--masks m --margin 0.002 --out o{call} {files}")
+    ran = run_command("--margin 0.002 --out o{call} {arguments}")
     if scenarios.main_host().edit_disk(disk => disk.failing_calls.size > more) { return }
     check("o{call}", ran)
     call += 1
@@ -326,7 +326,7 @@ test "whichever call to the disk fails, a grid's trouble is only its own" with s
   with_months(() => {
     expect run_command("{monthly} jan feb").exit_code == 0
     var unsaved = 0
-    fail_each_disk_call("jan feb", more: 0, (out, ran) => {
+    fail_each_disk_call("--masks m jan feb", more: 0, (out, ran) => {
       if read_file("{out}/report.csv") is none {
         // Only the masks, the output folder and the reports are needed by every file.
         expect ran.exit_code == 2 and not ran.stderr.contains("{out}/grids/")
@@ -353,7 +353,7 @@ test "whichever call to the disk fails, a grid's trouble is only its own" with s
 test "a grid that can be neither saved nor removed leaves no report to belie" with scenarios {
   with_months(() => {
     var stuck = 0
-    fail_each_disk_call("jan", more: 1, (out, ran) => {
+    fail_each_disk_call("--masks m jan", more: 1, (out, ran) => {
       has_grid = read_file("{out}/grids/jan.csv") is not none
       if read_file("{out}/report.csv") is some(report) {
         expect report.contains("\njan,restored,") == has_grid
@@ -375,7 +375,7 @@ test "on a disk that ignores case, a name that's taken never costs a grid" with 
     expect whole.exit_code == 2
     expect whole.stdout == "{jan_restored}JAN: undecided: its grid can't be saved\n"
     grid = read_file("o/grids/jan.csv") else panic("jan lost its grid")
-    fail_each_disk_call("jan in/JAN", more: 0, (out, ran) => {
+    fail_each_disk_call("--masks m jan in/JAN", more: 0, (out, ran) => {
       if ran.stdout.starts_with(jan_restored) { expect read_file("{out}/grids/jan.csv") == grid }
     })
   })
@@ -464,9 +464,9 @@ fn with_islands(scene: fn()) {
 }
 
 // Returns the folders that have a result for this file.
-fn results_of(name: Str) -> List<Str> {
+fn results_of(name: Str, out: Str = "out") -> List<Str> {
   ["grids", "partial", "doubtful"].filter(
-    folder => read_file("out/{folder}/{name}.csv") is not none
+    folder => read_file("{out}/{folder}/{name}.csv") is not none
   )
 }
 
@@ -621,5 +621,97 @@ test "rivals.csv is saved with --salvage, even if it's empty, and not without" w
     expect run_command("--masks masks --out o --start 0 --margin 0.002 --salvage 90 feb")
       == CommandResult { stdout: feb_clear }
     expect read_file("o/rivals.csv") == "{rivals_header}\n"
+  })
+}
+
+const salvaging = "--masks masks --start 0 --salvage 90"
+
+// Checks what has to be true of jan's results, however the run ended.
+fn check_salvage(out: Str) {
+  list = read_file("{out}/doubtful/jan.csv")
+  grid = read_file("{out}/partial/jan.csv")
+  expect list is none or list == jan_list
+  expect grid is none or (grid == jan_partial and list == jan_list)
+  expect read_file("{out}/grids/jan.csv") is none
+  if read_file("{out}/report.csv") is not none {
+    expect read_file("{out}/undecided.csv") is some(reasons)
+      and reasons.contains("; salvaged ") == (grid is not none)
+    expect read_file("{out}/rivals.csv") is some(rivals)
+      and rivals.contains("\njan,") == (row_of("jan", "{out}/report.csv")[1] == "same")
+  }
+}
+
+test "whichever call to the disk fails, a salvage's trouble is only its own" with scenarios {
+  with_islands(() => {
+    var causes = ""
+    fail_each_disk_call("{salvaging} jan feb", more: 0, (out, ran) => {
+      check_salvage(out)
+      if ran.stderr.contains("{out}/rivals.csv") {
+        expect ran.exit_code == 2 and read_file("{out}/report.csv") is none
+      }
+
+      if ran.stderr.contains("{out}/partial") or ran.stderr.contains("{out}/doubtful") {
+        causes += ran.stderr
+        expect ran.exit_code == 2 and results_of("jan", out) == []
+        expect ran.stdout
+          == "jan: undecided: {near_tie}; not salvaged: its grid can't be saved\n{feb_clear}"
+        expect row_of("jan", "{out}/report.csv")[..2] == ["undecided", "same"]
+      }
+    })
+
+    for path in ["partial", "doubtful", "partial/jan.csv", "doubtful/jan.csv"] {
+      expect causes.contains("/{path}\":")
+    }
+  })
+}
+
+test "if the cleanup fails too, only a stuck partial grid ends the run" with scenarios {
+  with_islands(() => {
+    var stuck_grids = 0, stuck_lists = 0
+    fail_each_disk_call("{salvaging} jan", more: 1, (out, ran) => {
+      check_salvage(out)
+      if results_of("jan", out) == ["doubtful"] {
+        stuck_lists += 1
+        expect ran.exit_code == 2 and read_file("{out}/report.csv") is not none
+      } else if results_of("jan", out) == ["partial", "doubtful"] and ran.stdout == "" {
+        stuck_grids += 1
+        expect ran.exit_code == 2 and read_file("{out}/report.csv") is none
+      }
+    })
+
+    expect stuck_grids > 0 and stuck_lists > 0
+  })
+}
+
+test "on a disk that ignores case, a name that's taken never costs a salvage" with scenarios {
+  with_islands(() => {
+    write_file("in/JAN", close_jan.replace("X0", "Y0"))
+    scenarios.main_host().edit_disk(disk => { disk.ignores_case = true })
+    whole = run_command("{islands} --margin 0.002 --salvage 90 jan in/JAN")
+    expect whole.exit_code == 2 and whole.stdout.ends_with("its grid can't be saved\n")
+    expect results_of("jan") == ["partial", "doubtful"]
+    fail_each_disk_call("{salvaging} jan in/JAN", more: 0, (out, ran) => {
+      if ran.stdout.starts_with(jan_salvaged) { check_salvage(out) }
+    })
+  })
+}
+
+test "a kill, a power cut or a failing disk never leaves a partial grid without its list"
+    with scenarios {
+  with_islands(() => {
+    ran = simulate(() => run_command("{salvaging} --margin 0.002 --out out jan"))
+    check_salvage("out")
+    expect ran.exit_code != 0
+    if ran.exit_code == 1 {
+      expect ran.stdout == jan_salvaged and results_of("jan").size == 2
+    }
+  })
+}
+
+test "two runs never mix their salvage in one folder" with scenarios {
+  with_islands(() => {
+    write_file("in/jan", "30".repeat(24))
+    command = "{salvaging} --margin 0.002 --out out"
+    check_concurrent("{command} jan", "{command} in/jan")
   })
 }
