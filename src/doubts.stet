@@ -1,5 +1,5 @@
 // Finds the cells on which a file's readings don't all agree. Thousands of them may tie, so each is
-// compared and dropped in turn, and only a mask's first is ever laid out as a grid.
+// compared and dropped in turn, without being laid out as a grid.
 import parallel
 import ./grids { Grid }
 import ./masks { Mask }
@@ -23,17 +23,20 @@ pub fn doubtful_cells(best: Grid, close: [Reading], known: [Mask], stored: [i16]
 }
 
 fn doubtful_on(mask: Mask, orders: [Order], best: Grid, stored: [i16]) -> List<Bool> {
-  first = Grid.restore(mask, orders[0], stored)
-  varies = varying_values(mask, orders, stored)
+  first = orders[0].undo(mask, stored)
+  varies = varying_values(first, mask, orders, stored)
   List.filled_by(best.cells.size, cell => {
-    first.cells[cell] != best.cells[cell]
-      or (mask.is_ocean[cell] and varies[mask.ocean_before(cell)])
+    if mask.is_ocean[cell] {
+      place = mask.ocean_before(cell)
+      varies[place] or best.cells[cell] != first[place]
+    } else {
+      best.cells[cell] is not none
+    }
   })
 }
 
-// Returns, for each ocean cell, whether any of the orders gives it another value than the first.
-fn varying_values(mask: Mask, orders: [Order], stored: [i16]) -> List<Bool> {
-  first = orders[0].undo(mask, stored)
+// Returns, for each ocean cell, whether any of the orders gives it another value than `first` has.
+fn varying_values(first: [i16], mask: Mask, orders: [Order], stored: [i16]) -> List<Bool> {
   batches = orders.chunks(orders.size.ceil_div(batch_count)).list()
   var varies = List.filled(stored.size, false)
   for found in parallel.map(batches, batch => differences_from(first, mask, batch, stored)) {
