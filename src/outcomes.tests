@@ -1,7 +1,11 @@
+import sim
 import ./old_reader { OldReader }
 import ./reports { Report }
-import ./scanning { Order }
-import ./worlds { Side, any_mask, climate, continents, drawn_mask, file_of, packed_climate }
+import ./scanning { Order, RowDirection, RowOrder }
+import ./smoothness { Joins }
+import ./worlds {
+  Side, any_mask, climate, continents, drawn_mask, file_of, moved_coast, packed_climate,
+}
 
 fn search(margin: Margin) -> Search {
   Search { known: [continents("early", 0)], starts: [], margin }
@@ -53,6 +57,7 @@ test "it makes no difference which number stands for not measured" (
   pool: [i16?; 36],
   markers: (i16, i16),
   max_score: ScoreLimit?,
+  is_salvaging: Bool,
 ) {
   mask = any_mask(width, height)
 
@@ -61,9 +66,17 @@ test "it makes no difference which number stands for not measured" (
     if cell == markers.0 or cell == markers.1 { none } else { cell }
   })
 
+  threshold: Threshold? = if is_salvaging { 1 } else { none }
   reports = [markers.0, markers.1].map(
     marker => reported(
-      Search { known: [mask], starts: [], margin: 0, missing: [marker], max_score },
+      Search {
+        known: [mask],
+        starts: [],
+        margin: 0,
+        missing: [marker],
+        max_score,
+        salvage: threshold,
+      },
       cells.map(cell => cell else marker),
     )
   )
@@ -93,4 +106,75 @@ test "a small sea on a fine map of the globe doesn't take long" {
   contents: List<u8> = [10, 0, 20, 0, 30, 0, 11, 0, 21, 0, 31, 0]
   expect Search { known: [mask], starts: [], margin: 0 }.examine(contents) is :too_close(two)
     and two.best.order == Order {}
+}
+
+type Unpacked { score: Degrees, cells: List<i16?> }
+
+// Has the old reader unpack the values on every mask and in every order, with none left out.
+fn every_grid(known: [Mask], stored: [i16], missing: [i16]) -> List<Unpacked> {
+  var found = List<Unpacked>()
+  for mask in known {
+    for start in 0..mask.width {
+      for rows in RowOrder.all {
+        for direction in RowDirection.all {
+          layout = grids.old_layout(mask, Order { rows, direction, start })
+          cells = OldReader.unpack(layout, stored, -1).map(value => {
+            if value == -1 { none } else { some(value) }
+          })
+
+          score = Joins.of(mask).score(cells.filter_map(cell => cell), missing).degrees
+          found.push(Unpacked { score, cells })
+        }
+      }
+    }
+  }
+
+  found
+}
+
+test "salvage shows just what all grids within the margin have, and changes nothing else" (
+  width: Side,
+  height: Side,
+) {
+  mask = any_mask(width, height)
+  plain = Search {
+    known: masks.without_copies([mask, moved_coast(mask), moved_coast(mask)]),
+    starts: [],
+    margin: Degrees.units(500 * Sim.below(5)),
+    missing: [3],
+    max_score: sim.one_of([none, some(Degrees(0.01))]),
+  }
+
+  stored = List.filled_by(mask.ocean_count(), _ => sim.one_of([i16(0), 0, 0, 0, 1, 2, 3]))
+  before = plain.examine(file_of(stored))
+  outcome = Search { ..plain, salvage: 50 }.examine(file_of(stored))
+  :too_close(two) = before else {
+    expect outcome == before
+    return
+  }
+
+  :disputed(same_two, _, ending) = outcome else panic("it got no ending")
+  expect same_two == two
+  if ending is :too_few_steps { return }
+
+  all = every_grid(plain.known, stored, plain.missing)
+  best = all.min_by(grid => grid.score.units) else panic("the masks fit")
+  close = all.filter(grid => grid.score <= best.score + plain.margin)
+  is_doubtful =
+    List.filled_by(width * height, at => { close.any(grid => grid.cells[at] != best.cells[at]) })
+
+  sure = List.filled_by(width * height, at => if is_doubtful[at] { none } else { best.cells[at] })
+  share = salvage.Share {
+    agreed: sure.count(cell => cell is not none and cell != 3),
+    measured: stored.count(value => value != 3),
+  }
+
+  if 2 * share.agreed < share.measured {
+    expect ending == :too_little_agreed(share)
+  } else {
+    expect ending is :salvaged(found, partial)
+      and found == share
+      and partial.is_doubtful == is_doubtful
+      and close.any(grid => grid.score == best.score and grid.cells == partial.best.cells)
+  }
 }
