@@ -24,7 +24,7 @@ claim never uses files except [
   io.sync_parent,
 ]
 
-claim never uses io.remove except [try_save, save_partial]
+claim never uses io.remove except [try_save, withdraw_list]
 
 // A file is only ever examined with the masks and options that the user gave.
 claim before Search.examine(search, _) {
@@ -50,6 +50,7 @@ claim before restore_all(files, _, _) {
 // Nothing is saved but the files' results and the report.
 claim never uses io.save_new except [try_save, save_report]
 claim never uses try_save except [restore_file]
+claim never uses withdraw_list except [save_partial]
 
 type Files = List<cli.File> where it.size > 0
 
@@ -221,6 +222,33 @@ fn restore_file(file: cli.File, search: Search, out: Path) -> Outcome {
 // Returns false if the partial grid or its list can't be saved. The list comes first and goes last,
 // so that the grid is never without it.
 fn save_partial(file: cli.File, partial: Partial, out: Path) -> Bool {
+  claim before try_save(path, text) {
+    (path == list_path(file, out) and text == reports.doubtful_csv(partial))
+      or (path == partial_path(file, out)
+        and text == reports.partial_csv(partial)
+        and try_save(list_path(file, out)) returned true)
+  }
+
+  // The only list that's withdrawn is the one that was just saved, when its grid couldn't be.
+  claim before withdraw_list(withdrawn, missing) {
+    withdrawn == list_path(file, out)
+      and missing == partial_path(file, out)
+      and try_save(withdrawn) returned true
+      and try_save(missing) returned false
+  }
+
+  claim if succeeds and result {
+    try_save(partial_path(file, out)) returned true and io.remove never called
+  }
+
+  claim if succeeds and not result {
+    io.make_folders failed _ or try_save failed _ or try_save returned false
+  }
+
+  claim if fails {
+    try_save(partial_path(file, out)) failed _ and io.remove failed _
+  }
+
   list = list_path(file, out)
   grid = partial_path(file, out)
 
@@ -236,17 +264,20 @@ fn save_partial(file: cli.File, partial: Partial, out: Path) -> Bool {
 
   if try_save(grid, reports.partial_csv(partial)) { return true }
 
+  withdraw_list(list, grid) catch e { log_failure(e) }
+  false
+}
+
+// Removes a list that has no partial grid.
+fn withdraw_list(list: Path, grid: Path) {
   // Without the sync, a power cut could bring back a grid that was just removed.
-  {
-    if not io.exists(grid) {
-      io.sync_parent(grid)
-      io.remove(list)
-    }
-  } catch e {
-    log_failure(e)
+  claim before io.remove(removed, _) {
+    removed == list and io.exists(grid) returned false and io.sync_parent(grid) returned _
   }
 
-  false
+  if io.exists(grid) { return }
+  io.sync_parent(grid)
+  io.remove(list)
 }
 
 // Returns false if the text can't be saved, once it has logged why and made sure that none is left.

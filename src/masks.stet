@@ -138,6 +138,14 @@ fn Mask.has_ocean_in(self, column: Int) -> Bool {
   false
 }
 
+// An ocean cell's place among the ocean cells is never past the last of them.
+pub proof fn has_place(mask: Mask, cell: Int) {
+  require 0 <= cell < mask.is_ocean.size and mask.is_ocean[cell]
+  claim mask.ocean_before(cell) < mask.ocean_count()
+
+  prove mask.is_ocean == mask.is_ocean[..cell] + [true] + mask.is_ocean[cell + 1..]
+}
+
 pub spec fn Mask.is_shore(self, from: Int, shore: Int?) -> Bool {
   match shore {
     some(column) => 0 <= column < @width and not @is_dry(column) and @is_dry_eastward(from, column)

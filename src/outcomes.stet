@@ -76,6 +76,35 @@ pub fn Search.examine(self, contents: [u8]) -> Outcome {
 
   claim if result is :old_reader_differs(_) { Grid.matches_old_reader returned false }
 
+  // `--salvage` only ever touches a file that's too close to decide, and lists its close readings.
+  claim if result is :too_close(_) { @salvage is none }
+  claim if result is :disputed(two, close, ending) {
+    @salvage is some(threshold)
+      and salvage.attempt(close, @known, stored, @missing, threshold) returned ending
+      and two.head(close)
+      and readings.are_close(close, @known, @starts, stored, @missing, @margin)
+  }
+
+  // Whatever a partial grid shows in a cell is there in every grid that the file could have come
+  // from, and that scores within the margin.
+  claim if result is :disputed(two, _, :salvaged(_, partial)) {
+    every origin: Origin {
+      if origin.explains(@known, @starts, stored)
+          and grid_score(@known[origin.mask], origin.cells, @missing).degrees
+            <= two.best.score + @margin {
+        @known[origin.mask].width == partial.best.width and partial.is_true_of(origin.cells)
+      }
+    }
+  }
+
+  // With its doubtful cells, it has all of the file's values, and is the old reader's grid.
+  claim if result is :disputed(two, _, :salvaged(_, partial)) {
+    is_permutation(ocean_values(partial.best.cells), stored)
+      and @known[two.best.mask].outlines(partial.best.cells)
+      and two.best.order.scan(partial.best.cells, @known[two.best.mask].width) == stored
+      and partial.best.is_confirmed(@known[two.best.mask], two.best.order, stored)
+  }
+
   // The readings that are reported are the best two, and no file is refused without its reason.
   claim (result is :odd_size) == (contents.size % 2 == 1)
   claim match result {
@@ -106,6 +135,7 @@ pub fn Search.examine(self, contents: [u8]) -> Outcome {
     :clear(two) | :too_close(two, _) if @is_over_limit(two.best.score) => :too_rough(two)
     :too_close(two, close) => {
       threshold = @salvage else return :too_close(two)
+      proof readings.give_their_origins(close, @known, @starts, values)
       :disputed(two, close, salvage.attempt(close, @known, values, @missing, threshold))
     }
     :clear(two) if not two.best.has_steps => :too_few_steps(two)

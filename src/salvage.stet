@@ -1,7 +1,7 @@
 // Decides whether a file's close readings agree on enough of it to be worth keeping.
 import ./doubts
 import ./grids { Grid }
-import ./masks { Mask }
+import ./masks { Mask, ocean_values }
 import ./readings { Reading }
 
 pub type Percentage = Decimal(6)
@@ -30,6 +30,48 @@ pub fn attempt(
   threshold: Threshold,
 ) -> Ending {
   proved require close.size > 0 and every reading in close { reading.fits(known, stored) }
+  spec first = close[0]
+  spec all_have_steps = every reading in close { reading.has_steps }
+  spec have_one_shape = every reading in close {
+    known[reading.mask].width == known[first.mask].width
+      and known[reading.mask].height == known[first.mask].height
+  }
+
+  // It's the first ending that applies.
+  claim match result {
+    :too_few_steps => not all_have_steps
+    :shapes_differ => all_have_steps and not have_one_shape
+    :too_little_agreed(share) => all_have_steps and have_one_shape and not share.reaches(threshold)
+    :old_reader_differs =>
+      all_have_steps and have_one_shape and Grid.matches_old_reader returned false
+    :salvaged(share, _) => all_have_steps and have_one_shape and share.reaches(threshold)
+    :unsaved => false
+  }
+
+  claim if result is :too_little_agreed(share) | :salvaged(share, _) {
+    share.measured == stored.count(value => not missing.has(value))
+  }
+
+  claim if result is :salvaged(share, partial) { share.agreed == partial.measured_in_view(missing) }
+
+  // The grid is the best reading's, and the old reader gave all of it.
+  claim if result is :salvaged(_, partial) {
+    is_permutation(ocean_values(partial.best.cells), stored)
+      and known[first.mask].outlines(partial.best.cells)
+      and partial.best.width == known[first.mask].width
+      and first.order.scan(partial.best.cells, partial.best.width) == stored
+      and partial.best.is_confirmed(known[first.mask], first.order, stored)
+  }
+
+  // A cell is doubtful just if a close reading has something else there.
+  claim if result is :salvaged(_, partial) {
+    partial.is_doubtful.size == partial.best.cells.size
+      and every cell, is_doubtful in partial.is_doubtful {
+        is_doubtful == any reading in close {
+          reading.order.value_at(known[reading.mask], stored, cell) != partial.best.cells[cell]
+        }
+      }
+  }
 
   if close.any(reading => not reading.has_steps) { return :too_few_steps }
   mask = known[close[0].mask]
@@ -51,8 +93,12 @@ pub fn attempt(
 }
 
 fn Partial.agreed_count(self, missing: [i16]) -> Size {
+  claim result == @measured_in_view(missing)
+
   var count = 0
   for at, cell in @best.cells {
+    invariant count == range_list(0, at).count(done => @shows_measured(done, missing))
+
     if cell is some(value) and not @is_doubtful[at] and not missing.has(value) { count += 1 }
   }
 
@@ -60,5 +106,28 @@ fn Partial.agreed_count(self, missing: [i16]) -> Size {
 }
 
 fn Share.is_below(self, threshold: Threshold) -> Bool {
+  claim result == not @reaches(threshold)
+
   i128(@agreed) * Percentage(100).units < i128(@measured) * threshold.units
+}
+
+spec fn Partial.measured_in_view(self, missing: [i16]) -> Int {
+  range_list(0, @best.cells.size).count(at => @shows_measured(at, missing))
+}
+
+spec fn Partial.shows_measured(self, at: Int, missing: [i16]) -> Bool {
+  @is_doubtful.get(at) == false
+    and @best.cells.get(at) is some(some(value))
+    and not missing.has(value)
+}
+
+spec fn Share.reaches(self, threshold: Threshold) -> Bool {
+  100 * 1_000_000 * @agreed >= threshold.units * @measured
+}
+
+// These cells have just what the partial grid shows, wherever it shows anything.
+pub spec fn Partial.is_true_of(self, cells: [i16?]) -> Bool {
+  cells.size == @best.cells.size
+    and cells.size == @is_doubtful.size
+    and every at, cell in cells { @is_doubtful[at] or cell == @best.cells[at] }
 }

@@ -214,7 +214,8 @@ pub proof fn only_one_grid_scans_to_a_file(order: Order, a: [i16?], b: [i16?], m
 // Takes values that were stored in this order, and returns them in map order.
 pub fn Order.undo(self, mask: Mask, stored: [i16]) -> List<i16> {
   proved require stored.size == mask.ocean_count() and @start < mask.width
-  claim is_permutation(result, stored)
+  claim never panics
+  claim result.size == stored.size and is_permutation(result, stored)
   claim @pack(mask.is_ocean, mask.width, result) == stored
 
   var values = List<i16>()
@@ -242,8 +243,19 @@ pub fn Order.undo(self, mask: Mask, stored: [i16]) -> List<i16> {
   values
 }
 
+// What this order puts in one cell of the map, or none if that's land.
+pub spec fn Order.value_at(self, mask: Mask, stored: [i16], cell: Int) -> i16? {
+  require stored.size == mask.ocean_count() and @start < mask.width
+  require 0 <= cell < mask.is_ocean.size
+
+  if not mask.is_ocean[cell] { return none }
+  proof masks.has_place(mask, cell)
+  @undo(mask, stored)[mask.ocean_before(cell)]
+}
+
 // Adds a row's values from west to east, given how many of them lie west of where its scan began.
 simd fn add_row(edit values: List<i16>, row: [i16], direction: RowDirection, west_of_start: Int) {
+  proved require values.size + row.size <= 1 << 48  // So that `undo` is known to return.
   claim is_permutation(values, old values + row)
   claim 0 <= west_of_start <= row.size and values[..old values.size] == old values
   claim turned(values[old values.size..], direction, west_of_start) == row

@@ -22,3 +22,25 @@ proof fn leaders_are_best(
     scanning.scan_has_every_value(origin.order, origin.cells, known[origin.mask])
   }
 }
+
+// If one of these readings stands for a way that the file was made, it gives that very grid.
+pub proof fn give_their_origins(
+  tried: [Reading],
+  known: [Mask],
+  starts: [Longitude],
+  stored: [i16],
+) {
+  require every reading in tried { reading.fits(known, stored) }
+  claim every origin: Origin {
+    every reading in tried {
+      if origin.explains(known, starts, stored)
+          and reading.stands_for(origin.mask, origin.order, known) {
+        every at, cell in origin.cells {
+          cell == reading.order.value_at(known[reading.mask], stored, at)
+        }
+      }
+    }
+  } by {
+    scanning.has_values_at(reading.order, origin.order, origin.cells, known[origin.mask], stored)
+  }
+}

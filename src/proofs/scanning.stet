@@ -194,3 +194,24 @@ proof fn skip_land(row: [i16?], from: Int, to: Int) {
 
   if from <= to { prove ocean_values(row[from..to]).is_empty() }
 }
+
+// Any grid that a like order scans to this file has just what `value_at` says.
+pub proof fn has_values_at(order: Order, other: Order, cells: [i16?], mask: Mask, stored: [i16]) {
+  require order.start < mask.width and other.start < mask.width and order.is_like(other, mask)
+  require mask.outlines(cells) and other.scan(cells, mask.width) == stored
+  require stored.size == mask.ocean_count()
+  claim every at, cell in cells { cell == order.value_at(mask, stored, at) } by {
+    undoes_like_orders(order, mask, order.undo(mask, stored))
+    prove ocean_values(cells) == order.undo(mask, stored)
+    value_is_in_place(cells, mask, at)
+  }
+}
+
+proof fn value_is_in_place(cells: [i16?], mask: Mask, at: Int) {
+  require mask.outlines(cells) and 0 <= at < cells.size
+  claim (cells[at] is not none) == mask.is_ocean[at]
+  claim if mask.is_ocean[at] { cells[at] == ocean_values(cells).get(mask.ocean_before(at)) }
+
+  split_values(cells, mask.is_ocean, at)
+  prove cells[at..] == [cells[at]] + cells[at + 1..]
+}
