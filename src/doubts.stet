@@ -77,11 +77,10 @@ fn varying_values(first: [i16], mask: Mask, orders: [Order], stored: [i16]) -> L
   for batch, found in by_batch {
     invariant are_differences(varies, first, mask, orders[..min(batch * size, orders.size)], stored)
 
+    // Each batch takes up where the last one left off.
     spec from = batch * size
     spec to = min((batch + 1) * size, orders.size)
-    prove from <= to
-    prove are_differences(found, first, mask, orders[from..to], stored)
-    prove orders[..to] == orders[..from] + orders[from..to]
+    prove from <= to and orders[..to] == orders[..from] + orders[from..to]
     mark_all(edit varies, found)
   }
 
@@ -93,9 +92,7 @@ fn differences_from(first: [i16], mask: Mask, orders: [Order], stored: [i16]) ->
   claim are_differences(result, first, mask, orders, stored)
 
   var differs = List.filled(first.size, false)
-  for at, order in orders {
-    invariant are_differences(differs, first, mask, orders[..at], stored)
-
+  for order in orders {
     mark_differences(edit differs, first, order.undo(mask, stored))
   }
 

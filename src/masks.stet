@@ -70,7 +70,10 @@ pub fn without_copies(take all: List<Mask>) -> List<Mask> {
 
   var distinct = List<Mask>()
   for at, mask in take all {
+    // What's kept so far has no copies, and comes from the list.
     invariant are_all_different(distinct) and every kept in distinct { (old all).has(kept) }
+
+    // Each of their coastlines is kept, under the first of its names so far.
     invariant every done in (old all)[..at] {
       any kept in distinct {
         kept.is_like(done) and kept.name_bytes() <= done.name_bytes()
@@ -142,8 +145,6 @@ fn Mask.has_ocean_in(self, column: Int) -> Bool {
 pub proof fn has_place(mask: Mask, cell: Int) {
   require 0 <= cell < mask.is_ocean.size and mask.is_ocean[cell]
   claim mask.ocean_before(cell) < mask.ocean_count()
-
-  prove mask.is_ocean == mask.is_ocean[..cell] + [true] + mask.is_ocean[cell + 1..]
 }
 
 pub spec fn Mask.is_shore(self, from: Int, shore: Int?) -> Bool {

@@ -97,8 +97,6 @@ fn Partial.agreed_count(self, missing: [i16]) -> Size {
 
   var count = 0
   for at, cell in @best.cells {
-    invariant count == range_list(0, at).count(done => @shows_measured(done, missing))
-
     if cell is some(value) and not @is_doubtful[at] and not missing.has(value) { count += 1 }
   }
 

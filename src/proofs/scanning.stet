@@ -202,7 +202,6 @@ pub proof fn has_values_at(order: Order, other: Order, cells: [i16?], mask: Mask
   require stored.size == mask.ocean_count()
   claim every at, cell in cells { cell == order.value_at(mask, stored, at) } by {
     undoes_like_orders(order, mask, order.undo(mask, stored))
-    prove ocean_values(cells) == order.undo(mask, stored)
     value_is_in_place(cells, mask, at)
   }
 }
