@@ -137,7 +137,9 @@ fn restore_all(files: [cli.File], search: Search, out: Path) -> u8 {
 
   // No file's trouble ends the run, unless it leaves a grid that would belie the report.
   claim if fails {
-    io.make_folders failed _ or save_report failed _ or io.remove failed _
+    (io.make_folders failed _ and restore_file never called)
+      or save_report failed _
+      or restore_file failed _
   }
 
   // The exit code is 0 only if every file was restored, and 2 if one couldn't be read or saved, or
@@ -201,6 +203,11 @@ fn restore_file(file: cli.File, search: Search, out: Path) -> Outcome {
 
   claim if succeeds and result is :restored(_, _) { try_save returned true }
   claim if succeeds and result is :disputed(_, _, :salvaged(_, _)) { save_partial returned true }
+
+  // It only fails if it has left a grid or a partial grid that can't be removed.
+  claim if fails {
+    io.remove failed _ and (save_partial never called or save_partial failed _)
+  }
 
   contents = io.read(file.path()) catch e { return :unreadable("{e.unquoted()}") }
   outcome = search.examine(contents)
