@@ -32,7 +32,7 @@ None.
 - An input that can't be read, or that has an odd number of bytes, is listed as undecided, and the run goes on.
 - The reports are UTF-8. If a name isn't, they show a private-use character for each stray byte, and its grid keeps the name as it was.
 - A file whose grid can't be saved, as when its name would be too long, is undecided, with no grid. The cause goes to standard error, its row in report.csv keeps both readings and `same`, and the run goes on.
-- If the disk fails after a grid or a partial grid has its name, it's removed. If it can't be removed either, the run ends with no report, since the report would be untrue.
+- If the disk fails after a grid or a partial grid has its name, it's removed. If it can't be removed either, the run ends with no report, since the report would be untrue, and a partial grid keeps its list.
 - Close readings agree on a cell if they put the same number there, even from different places in the file. Two different markers don't agree.
 - A reading that's exactly the margin behind the best is close, and a share of exactly `--salvage` is enough. Close readings that tie are listed in the order that they're tried.
 - partial/ and doubtful/ are made when a file first needs them. If they can't be, that file's grid can't be saved, and the run goes on.

@@ -18,10 +18,11 @@ The `--out` folder has to be new or empty. It gets:
 | | |
 |-|-|
 | grids/NAME.csv | Each restored grid, in degrees, laid out like its mask, with NaN on land |
-| undecided.csv | Each file that has no grid, and why |
+| undecided.csv | Each file that has nothing in grids/, and why |
+| partial/, doubtful/, rivals.csv | Only with `--salvage`, which is described below |
 | report.csv | Every file, with its best two readings, their scores, and whether the old reader agreed. It's written last, so a run that left none didn't finish |
 
-The exit code is 0 if every file was restored, and 1 if some are undecided. It's 2 for a wrong option or mask, a file that can't be read or written, or a grid that differs from the old reader's. It's 101 if the old reader crashes, or standard output can't be written.
+The exit code is 0 if every file was restored, and 1 if some are undecided, even if they're salvaged. It's 2 for a wrong option or mask, a file that can't be read or written, or a grid that differs from the old reader's. It's 101 if the old reader crashes, or standard output can't be written.
 
 ## Inputs
 - **A mask** is a text map of the whole globe, with `#` for land and `.` for ocean. Its first line is the northernmost row, and its left edge is at 0°. Masks of the same width and height, with land in the same cells, are one mask, reported under the name that comes first by bytes.
@@ -40,6 +41,39 @@ The smoothest reading is a best guess. With coarse or noisy grids, or masks that
 
 **A file of nearly all markers gives little to go on.** A reading with no steps left scores 0, and if it wins, the file is undecided. But one with just a few steps can win by chance, and be restored.
 
+## Salvage
+Masks that differ in a few cells score almost alike, and leave a file undecided, though they agree on most of it. `--salvage PERCENT` keeps that part, for a file that's undecided because of the margin. Its **close readings** are the best and all that score within the margin of it, even above `--max-score`. A cell is **doubtful** unless they all have the same number there, or all have land.
+
+    $ tmp/main --masks samples/masks --margin 0.005 --salvage 90 --out tmp/salvaged samples/archive/reel-07
+    reel-07: undecided: 1971.txt (southward, eastward from 0E) is only 0.004109 ahead of 1985.txt (southward, eastward from 0E); salvaged 1,711 of 1,738 measured values
+    $ head -3 tmp/salvaged/doubtful/reel-07.csv
+    row,column,best
+    4,9,NaN
+    4,29,0.68
+
+**A salvaged cell is only sure if the true reading is among the close ones.** If the true mask or start isn't among those you give, or it scores worse than the best by more than the margin, the close readings can all agree on a wrong value.
+
+The file stays undecided, and gets nothing in grids/. The `--out` folder gets:
+
+| | |
+|-|-|
+| partial/NAME.csv | A salvaged file's best grid, with an empty field for each doubtful cell |
+| doubtful/NAME.csv | Each of those cells, and what the best reading has there. Rows count from 1 in the north, and columns from 1 at 0° |
+| rivals.csv | Every close reading, smoothest first, of each file that got one of the endings below |
+
+The file's reason gains the first of these endings that applies. Markers aren't counted as measured values.
+
+| Ending | When | old_reader | Exit code |
+|-|-|-|-|
+| not salvaged: too few measured cells touch | A close reading has no steps left | | 1 |
+| not salvaged: the close masks differ in shape | In width or height | | 1 |
+| not salvaged: the close readings agree on 18 of 19 measured values | That share is below PERCENT | | 1 |
+| not salvaged: the old reader differs | It doesn't give the best reading's whole grid | differs | 2 |
+| not salvaged: its grid can't be saved | The partial grid or its list can't be | same | 2 |
+| salvaged 23 of 24 measured values | Otherwise | same | 1 |
+
+If all 5,760 readings of a 1440 by 720 file tie, salvage takes about half as long again, and about 15 MB more memory.
+
 ## What's proved
 These hold for any masks, options and file contents.
 
@@ -54,15 +88,24 @@ These hold for any masks, options and file contents.
 - No restored grid scores above your `--max-score`, or has no steps left to score.
 - A file is undecided only if it can't be read, it has an odd number of bytes, no mask fits, its best score is above your limit, its best two readings are within the margin, the best has no steps left, the old reader differs, or its grid can't be saved.
 - A file is reported as restored only once its grid is saved, and a grid is only ever saved for a file that passed every check.
-- A file that can't be read, or whose grid can't be saved, doesn't end the run, unless what the failed save left can't be removed.
+- A file that can't be read, or whose grid or partial grid can't be saved, doesn't end the run, unless what the failed save left can't be removed.
 - A run that finishes saves the report, and only once it has been given every file's own outcome.
 - A run that finishes exits with 0 exactly when every file was restored, and with 2 exactly when one couldn't be read, its grid couldn't be saved, or the old reader differed.
 
+With `--salvage`:
+
+- Only a file whose best two readings are within the margin, and whose best score is within your limit, gets an ending. Every such file gets one.
+- Whatever a partial grid shows in a cell, a value or land, is there in every grid that could have made the file and scores within the margin. That's among the masks and starts that you gave.
+- A cell is doubtful only if a close reading has something else there.
+- The grid that's split between the partial grid and its list has each stored value, unchanged, in exactly one ocean cell.
+- A file is salvaged only if every close reading has steps, their masks have one shape, and the measured values outside the doubtful cells reach your percentage.
+- A file is reported as salvaged only once its partial grid is saved. That's only saved after its list, and for no file that failed a check.
+
 The proofs stop at the score's formula and at the text that's written. They show that the right grid is scored and compared, and take the scoring code's number, and whether it found any steps, as they come. They show that the right grid and outcome are handed over to be written, and not how those are spelled. They don't rule out a panic or running out of memory, and they can't show that the smoothest reading is the true one.
 
-**Checked on every run:** the old reader has to unpack the same grid, with land in the same cells, or the grid is withheld. It's proved that this check is made on the very grid that's saved, with the winning mask and order and the file's values. The C code runs in a sandbox, and nothing is proved about it.
+**Checked on every run:** the old reader has to unpack the same grid, with land in the same cells, or the grid is withheld. It's proved that this check is made on the very grid that's saved, with the winning mask and order and the file's values. A partial grid is checked in the same way, before its doubtful cells are emptied. The C code runs in a sandbox, and nothing is proved about it.
 
-**Your files are kept.** The compiler checks that files are only ever saved under new names. It's proved that the only thing ever removed is a grid whose save has just failed, under a name that was free before it.
+**Your files are kept.** The compiler checks that files are only ever saved under new names. It's proved that only two things are ever removed: a result whose save has just failed, under a name that was free before it, and a list that was just saved, once its partial grid couldn't be and is known not to be there.
 
 **Only tested:**
 - The score's formula, with and without markers, against a plain version on small random grids, and against another in Python at real size.
@@ -70,7 +113,9 @@ The proofs stop at the score's formula and at the text that's written. They show
 - The names and text of the output files, the path that each mask is read from, the messages, and reading the options.
 - That a run finishes when nothing is wrong, and exits with 1 if some files are undecided.
 - That a mask which is nearly all land doesn't slow the search.
-- That a failed save leaves no grid.
-- That a kill, a power cut or a failing disk never leaves a wrong grid, or a report without its grids, and that two runs never mix in one folder.
+- That a failed save leaves no grid or partial grid.
+- That a partial grid and its list, as they're written, have each value exactly once between them.
+- That a file gets the same grid with `--salvage` as without, and that the count is right for one that agrees on too little.
+- That a kill, a power cut or a failing disk never leaves a wrong grid, a partial grid without its list, or a report without its grids, and that two runs never mix in one folder.
 
-test/archive.py, which needs Python, runs the built program at real size, and checks its grids, its scores and its report.
+test/archive.py and test/salvage.py, which need Python, run the built program at real size, and check its grids, its scores and its reports.
