@@ -1,7 +1,7 @@
 # Notes
 
 ## Open questions
-None.
+- **Can a file with no end mark end in the `--end-mark` number,** as its last temperature or a marker? The ticket doesn't rule that out, and dropping such a value would break rules 2 and 9. So the masks decide, as the other rules below say, and a file that they fit both ways is undecided. That costs me a file whose mask has one ocean cell more or fewer than another of mine. It's undecided even if that number is its marker, where another number would have left no doubt. If no value can ever be that number, it could always be dropped.
 
 ## Rules that always hold
 1. A mask is considered only when its ocean cell count equals the file's value count.
@@ -17,6 +17,8 @@ None.
 11. Each stored value of a salvaged file is in its partial grid or its list, unchanged, exactly once.
 12. `--salvage` never changes which files are restored, or their grids.
 13. Only a salvaged file gets a partial grid, and a partial grid is never left without its list, even by a kill or a failing disk.
+14. A file's end mark isn't one of its values. It's never counted, scored or written.
+15. A file that doesn't end in the `--end-mark` number gets exactly what it gets without that option.
 
 ## Other rules
 - A gap of exactly the margin counts as within it, so a tie is undecided even with a margin of 0. The gap is between the scores as they're reported.
@@ -24,6 +26,9 @@ None.
 - A reading that has no steps left scores 0, and is ranked like any other. If it leads by more than the margin, the reason is `too few measured cells touch`, and otherwise it's the margin's.
 - A file that's over the limit, or has too few measured cells that touch, gets no grid. Its row in report.csv has both readings, and old_reader is empty.
 - A bad value for an option stops the run before anything is written, and the message names the option.
+- A file has one end mark at most, as its last number. The same number anywhere earlier is a value, and a file with an odd number of bytes has no end mark.
+- A last number that equals `--end-mark` is an end mark, unless a mask fits the file with that number counted. If masks fit only that way, it's a value.
+- If masks fit both with and without that number, the file is undecided: `its last number could be an end mark or a value, since masks fit both ways`. It has no readings in report.csv, and isn't salvaged.
 - A start is the edge between two columns. `--start` takes -360 to 360 and means each mask's nearest edge. From the very middle of a cell, the scan begins with that cell.
 - Starts that have only land between them, from pole to pole, are one reading, and the first that's tried is reported.
 - A mask with no neighboring ocean cells scores 0 however it's read, so any file that fits it is undecided.
