@@ -1,5 +1,5 @@
 // coastline --masks FOLDER --margin DEGREES --out FOLDER [--start LONGITUDE]...
-//   [--missing VALUE]... [--max-score DEGREES] [--salvage PERCENT] FILE...
+//   [--missing VALUE]... [--end-mark VALUE] [--max-score DEGREES] [--salvage PERCENT] FILE...
 import cli
 import error
 import io
@@ -32,6 +32,7 @@ claim before Search.examine(search, _) {
     search.starts == options.starts
       and search.margin == options.margin
       and search.missing == options.missing
+      and search.end_mark == options.end_mark
       and search.max_score == options.max_score
       and search.salvage == options.salvage
       and any load_masks(folder) returned known {
@@ -62,6 +63,7 @@ data Options {
   out: cli.File,            // where to write, which must be new or empty
   starts: List<Longitude>,  // a known starting longitude, in degrees east (default: every column)
   missing: List<i16>,       // a stored number that means "not measured", such as -999
+  end_mark: i16?,           // a stored number that some files have after their last value
   max_score: ScoreLimit?,   // leave a file undecided if its best score is above this
   salvage: Threshold?,      // keep what a file's close readings agree on, if it's this much of it
 }
@@ -73,6 +75,7 @@ Options is cli.Cli {
   out as "--out FOLDER",
   starts as "--start LONGITUDE",
   missing as "--missing VALUE",
+  end_mark as "--end-mark VALUE",
   max_score as "--max-score DEGREES",
   salvage as "--salvage PERCENT"
 }
@@ -101,6 +104,7 @@ fn run(options: Options) -> u8 {
     starts: options.starts,
     margin: options.margin,
     missing: options.missing,
+    end_mark: options.end_mark,
     max_score: options.max_score,
     salvage: options.salvage,
   }
@@ -346,7 +350,8 @@ fn save_report(take report: Report, out: Path, with_rivals: Bool) {
 fn exit_code(outcome: Outcome) -> u8 {
   match outcome {
     :restored(_, _) => 0
-    :too_rough(_) | :too_close(_) | :too_few_steps(_) | :no_mask_fits(_) | :odd_size => 1
+    :too_rough(_) | :too_close(_) | :too_few_steps(_) | :no_mask_fits(_) => 1
+    :odd_size | :unclear_end => 1
     :disputed(_, _, :too_few_steps | :shapes_differ | :too_little_agreed(_) | :salvaged(_, _)) => 1
     :old_reader_differs(_) | :unreadable(_) | :unsaved(_) => trouble
     :disputed(_, _, :old_reader_differs | :unsaved) => trouble

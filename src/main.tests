@@ -176,6 +176,9 @@ test "a bad value names its option, and nothing is written" with scenarios {
       ("--missing", "32768"),
       ("--missing", "-32769"),
       ("--missing", "-9.99"),
+      ("--end-mark", "32768"),
+      ("--end-mark", "-32769"),
+      ("--end-mark", "-9.99"),
       ("--salvage", "0"),
       ("--salvage", "-5"),
       ("--salvage", "100.000001"),
@@ -713,5 +716,111 @@ test "two runs never mix their salvage in one folder" with scenarios {
     write_file("in/jan", "30".repeat(24))
     command = "{salvaging} --margin 0.002 --out out"
     check_concurrent("{command} jan", "{command} in/jan")
+  })
+}
+
+// `clear_feb`'s grid, scanned northward and westward.
+const backward = "V0^0X0M0@0F0Q0R0I0B0<0>0F0M0T0P0H06060>0I0S0:030"
+const backward_restored = "restored: 1971.txt (northward, westward from 0E) leads by 0.007790\n"
+const end_marked = "{islands} --margin 0.002 --end-mark 32382"
+
+test "files with and without an end mark are read in one run" with scenarios {
+  with_islands(() => {
+    write_file("feb", "{clear_feb}~~")
+    write_file("mar", backward)
+    expect run_command("{end_marked} feb mar")
+      == CommandResult { stdout: "{feb_clear}mar: {backward_restored}" }
+    grid = read_file("out/grids/feb.csv") else panic("it has no grid")
+    expect grid.ends_with("\nNaN,NaN,123.65,123.76,123.82,123.74,NaN,NaN\n")
+    expect read_file("out/grids/mar.csv") == grid
+
+    expect run_command("--masks masks --out o --start 0 --margin 0.002 feb mar") == CommandResult {
+      exit_code: 1,
+      stdout: "feb: undecided: no mask has exactly 25 ocean cells\nmar: {backward_restored}",
+    }
+  })
+}
+
+test "an end mark can be any stored number, and isn't scored" with scenarios {
+  mark: i16 = each(-22_077, 0, -32_768, 32_767)
+  with_islands(() => {
+    write_file("mar", concat([backward, file_of([mark])]))
+    expect run_command("{islands} --margin 0.002 --max-score 0.1 --end-mark {mark} mar")
+      == CommandResult { stdout: "mar: {backward_restored}" }
+  })
+}
+
+test "the end mark's number can be a marker earlier in the file" with scenarios {
+  with_islands(() => {
+    write_file("feb", "{clear_feb[..6]}~~{clear_feb[8..]}~~")
+    expect run_command("{end_marked} --missing 32382 feb")
+      == CommandResult { stdout: feb_clear.replace("0.007790", "0.008799") }
+    expect read_file("out/grids/feb.csv") is some(grid) and grid.count("323.82") == 1
+  })
+}
+
+test "a salvage doesn't count or write the end mark" with scenarios {
+  with_islands(() => {
+    write_file("jan", "{close_jan}~~")
+    expect run_command("{end_marked} --salvage 90 jan")
+      == CommandResult { exit_code: 1, stdout: jan_salvaged }
+    expect read_file("out/partial/jan.csv") == jan_partial
+    expect read_file("out/doubtful/jan.csv") == jan_list
+  })
+}
+
+test "a file has one end mark at most, which its reason doesn't count" with scenarios {
+  with_islands(() => {
+    write_file("short", "{clear_feb[..40]}~~")
+    write_file("other", "{clear_feb}é")
+    write_file("twice", "{clear_feb}~~~~")
+    write_file("odd", "{clear_feb}0~~")
+    write_file("bare", "~~")
+    write_file("empty", "")
+    expect run_command("{end_marked} short other twice odd bare empty") == CommandResult {
+      exit_code: 1,
+      stdout: """
+        short: undecided: no mask has exactly 20 ocean cells
+        other: undecided: no mask has exactly 25 ocean cells
+        twice: undecided: no mask has exactly 25 ocean cells
+        odd: undecided: the file ends in the middle of a value
+        bare: undecided: no mask has exactly 0 ocean cells
+        empty: undecided: no mask has exactly 0 ocean cells
+
+        """,
+    }
+  })
+}
+
+test "a last temperature that equals the end mark is kept" with scenarios {
+  with_islands(() => {
+    expect run_command("{islands} --margin 0.002 --end-mark 12374 feb")
+      == CommandResult { stdout: feb_clear }
+    expect read_file("out/grids/feb.csv") is some(grid) and grid.ends_with(",123.74,NaN,NaN\n")
+  })
+}
+
+test "a last marker is kept, whether or not it has the end mark's number" with scenarios {
+  with_islands(() => {
+    write_file("feb", "{clear_feb[..46]}~~")
+    write_file("in/feb", "{clear_feb[..46]}é")
+    ran = run_command("{end_marked} --missing 32382 feb")
+    expect ran.exit_code == 0
+    expect ran
+      == run_command("{end_marked.replace("--out out", "--out o")} --missing -22077 in/feb")
+    expect read_file("out/report.csv") == read_file("o/report.csv")
+  })
+}
+
+test "a file that masks fit with and without its last number is undecided" with scenarios {
+  reason = "its last number could be an end mark or a value, since masks fit both ways"
+  with_islands(() => {
+    write_file("masks/1990.txt", island_map.replace("##....##", "##.....#"))
+    write_file("mar", "{clear_feb}~~")
+    expect run_command("{end_marked} --salvage 1 mar feb")
+      == CommandResult { exit_code: 1, stdout: "mar: undecided: {reason}\n{feb_clear}" }
+    expect results_of("mar") == []
+    expect read_file("out/undecided.csv") == "file,reason\nmar,\"{reason}\"\n"
+    expect row_of("mar", "out/report.csv") == ["undecided"] + List<Text>.filled(11, "")
   })
 }

@@ -13,6 +13,7 @@ pub data Search {
   starts: List<Longitude>,
   margin: Margin,
   missing: List<i16> = [],
+  end_mark: i16? = none,
   max_score: ScoreLimit? = none,
   salvage: Threshold? = none,
 }
@@ -26,12 +27,13 @@ pub type Outcome =
   | too_few_steps(BestTwo)
   | no_mask_fits(value_count: Int)
   | odd_size
+  | unclear_end
   | old_reader_differs(BestTwo)
   | unreadable(reason: Text)
   | unsaved(BestTwo)
 
 pub fn Search.examine(self, contents: [u8]) -> Outcome {
-  spec stored = values_in(contents)
+  spec stored = @values_in(contents)
 
   // Whoever gets a grid gets all of the file's values, on a mask that fits, each in the cell that
   // the reported order puts it in. The reported score is that grid's.
@@ -116,7 +118,7 @@ pub fn Search.examine(self, contents: [u8]) -> Outcome {
       @has_best(two, stored) and two.runner_up.score - two.best.score <= @margin
     :no_mask_fits(count) => count == stored.size
       and every mask in @known { ocean_in(mask.is_ocean) != count }
-    :odd_size => true
+    :odd_size | :unclear_end => true
     :unreadable(_) | :unsaved(_) => false
   }
 
@@ -129,7 +131,9 @@ pub fn Search.examine(self, contents: [u8]) -> Outcome {
     two.best.score <= limit
   }
 
-  values = stored_values(contents) else return :odd_size
+  numbers = stored_numbers(contents) else return :odd_size
+  value_count = @value_count(numbers) else return :unclear_end
+  values = numbers[..value_count]
   match readings.choose(@known, @starts, values, @missing, @margin) {
     :no_mask_fits => :no_mask_fits(values.size)
     :clear(two) | :too_close(two, _) if @is_over_limit(two.best.score) => :too_rough(two)
@@ -160,19 +164,50 @@ fn Search.is_over_limit(self, score: Degrees) -> Bool {
   @max_score is some(limit) and score > limit
 }
 
+// Returns how many of a file's numbers are values, or none if there's no telling. A file with no
+// end mark can end in the same number, so only the masks show which it is.
+fn Search.value_count(self, numbers: [i16]) -> Size? {
+  ends_in_mark = @end_mark is some(mark) and numbers.last() == mark
+  if not ends_in_mark { return numbers.size }
+  if not @has_mask_for(numbers.size) { return numbers.size - 1 }
+  if @has_mask_for(numbers.size - 1) { none } else { numbers.size }
+}
+
+fn Search.has_mask_for(self, value_count: Int) -> Bool {
+  @known.any(mask => mask.ocean_count() == value_count)
+}
+
+// A last number that equals the end mark is left out, unless a mask has a cell for it.
+spec fn Search.values_in(self, contents: [u8]) -> [i16] {
+  numbers = numbers_in(contents)
+  if @ends_in_mark(contents) and not @fits(numbers.size) {
+    numbers[..numbers.size - 1]
+  } else {
+    numbers
+  }
+}
+
+spec fn Search.ends_in_mark(self, contents: [u8]) -> Bool {
+  contents.size % 2 == 0 and @end_mark is some(mark) and numbers_in(contents).last() == mark
+}
+
+spec fn Search.fits(self, count: Int) -> Bool {
+  any mask in @known { ocean_in(mask.is_ocean) == count }
+}
+
 // A file is a bare list of little-endian, signed 16-bit numbers.
-pub spec fn values_in(contents: [u8]) -> [i16] {
+pub spec fn numbers_in(contents: [u8]) -> [i16] {
   range_list(0, contents.size / 2)
     .map(at => i16.wrap(Int(contents[2 * at]) + 256 * Int(contents[2 * at + 1])))
 }
 
 // Returns none if the file ends inside a number.
-fn stored_values(contents: [u8]) -> List<i16>? {
+fn stored_numbers(contents: [u8]) -> List<i16>? {
   claim (result is none) == (contents.size % 2 == 1)
-  claim if result is some(values) { values == values_in(contents) }
-  claim if result is some(values) {
-    2 * values.size == contents.size and every at, value in values {
-      Int(value).floor_mod(65_536) == contents[2 * at] + 256 * Int(contents[2 * at + 1])
+  claim if result is some(numbers) { numbers == numbers_in(contents) }
+  claim if result is some(numbers) {
+    2 * numbers.size == contents.size and every at, number in numbers {
+      Int(number).floor_mod(65_536) == contents[2 * at] + 256 * Int(contents[2 * at + 1])
     }
   }
 

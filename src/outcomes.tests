@@ -11,7 +11,7 @@ fn search(margin: Margin) -> Search {
   Search { known: [continents("early", 0)], starts: [], margin }
 }
 
-expect stored_values([0x34, 0x12, 0xff, 0xff, 0x00, 0x80]) == [0x1234, -1, -32_768]
+expect stored_numbers([0x34, 0x12, 0xff, 0xff, 0x00, 0x80]) == [0x1234, -1, -32_768]
 expect search(0).examine([1, 2, 3]) == :odd_size
 expect search(0).examine([]) == :no_mask_fits(0)
 
