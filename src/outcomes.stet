@@ -2,7 +2,7 @@
 import ./grids { Grid }
 import ./masks { Mask, ocean_in, ocean_values }
 import ./readings { BestTwo, Margin, Origin, Reading }
-import ./salvage { Ending, Threshold }
+import ./salvage { Ending, Partial, Threshold }
 import ./scanning { Longitude, is_only_grid }
 import ./smoothness { Degrees, grid_score }
 
@@ -107,8 +107,23 @@ pub fn Search.examine(self, contents: [u8]) -> Outcome {
       and partial.best.is_confirmed(@known[two.best.mask], two.best.order, stored)
   }
 
+  // If a mask has a cell for each of the file's numbers, no grid is ever made without the last.
+  claim if result is :restored(_, grid) | :disputed(_, _, :salvaged(_, Partial { best: grid, .. }))
+      and @fits(contents.size / 2) {
+    is_permutation(ocean_values(grid.cells), numbers_in(contents))
+  }
+
+  // If the last could be an end mark on some mask, no grid is ever made with it.
+  claim if result is :restored(_, grid) | :disputed(_, _, :salvaged(_, Partial { best: grid, .. }))
+      and @ends_in_mark(contents)
+      and @fits(contents.size / 2 - 1) {
+    is_permutation(ocean_values(grid.cells), numbers_in(contents)[..contents.size / 2 - 1])
+  }
+
   // The readings that are reported are the best two, and no file is refused without its reason.
   claim (result is :odd_size) == (contents.size % 2 == 1)
+  claim (result is :unclear_end)
+    == (@ends_in_mark(contents) and @fits(contents.size / 2) and @fits(contents.size / 2 - 1))
   claim match result {
     :restored(two, _) | :old_reader_differs(two) | :too_few_steps(two) =>
       @has_best(two, stored) and two.runner_up.score - two.best.score > @margin

@@ -84,6 +84,46 @@ test "it makes no difference which number stands for not measured" (
   expect reports[0] == reports[1]
 }
 
+// Salvages among masks whose ocean counts may differ by one, with 3 as a marker.
+fn any_search(width: Side, height: Side) -> Search {
+  Search {
+    known: masks.without_copies([any_mask(width, height), any_mask(width, height)]),
+    starts: [],
+    margin: Degrees.units(500 * Sim.below(5)),
+    missing: [3],
+    salvage: 50,
+  }
+}
+
+fn any_values(count: Size) -> List<i16> { List.filled_by(count, _ => i16(Sim.below(4))) }
+
+test "a file that doesn't end in the end mark gets what it gets without one" (
+  width: Side,
+  height: Side,
+) {
+  plain = any_search(width, height)
+  values = any_values(plain.known[0].ocean_count() + Sim.below(2))
+  end_mark = sim.one_of([i16(0), 1, 2, 3].filter(number => number != values.last()))
+  expect Search { ..plain, end_mark }.examine(file_of(values)) == plain.examine(file_of(values))
+}
+
+test "a file with an end mark gets what a trimmed copy gets, unless a mask fits it untrimmed" (
+  width: Side,
+  height: Side,
+) {
+  plain = any_search(width, height)
+  values = any_values(max(plain.known[0].ocean_count() + Sim.below(3) - 1, 0))
+  end_mark = i16(Sim.below(4))
+  contents = file_of(values + [end_mark])
+  trimmed = plain.examine(file_of(values))
+  untrimmed = plain.examine(contents)
+  expect Search { ..plain, end_mark }.examine(contents) == match (trimmed, untrimmed) {
+    (_, :no_mask_fits(_)) => trimmed
+    (:no_mask_fits(_), _) => untrimmed
+    else => :unclear_end
+  }
+}
+
 test "a grid is withheld if the old reader's differs in even one cell" {
   mask = continents("early", 0)
   layout = grids.old_layout(mask, Order {})
