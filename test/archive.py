@@ -103,3 +103,25 @@ assert list(csv.reader(lines("undecided.csv", "again")))[1:] == [
     ["noise", f"the best score, {report['noise']['score']}, is over the limit"],
 ]
 assert sorted(os.listdir("again/grids")) == [f"{name}.csv" for name in marked]
+
+# In a third, some files close with an end mark, and one has none but ends in the same number.
+end_mark = Path("in/e").read_bytes()[-2:]
+for name in "a", "d", "e":
+    Path("in", f"{name} ended").write_bytes(Path("in", name).read_bytes() + end_mark)
+
+files = [f"in/{name}" for name in ["a ended", "d ended", "e ended", "c", "e"]]
+options = ["--masks", "masks", "--margin", "0.001", "--out", "ended",
+           f"--end-mark={int.from_bytes(end_mark, 'little', signed=True)}",
+           *(f"--missing={marker}" for marker in markers),
+           *(f"--start={start}" for *_, start in layouts.values())]
+assert subprocess.run([os.environ["PROGRAM"], *options, *files]).returncode == 1
+
+restored = {"c": grids["c"], "d ended": grids["d"], "e ended": marked["e"], "e": marked["e"]}
+assert set(os.listdir("ended/grids")) == {f"{name}.csv" for name in restored}
+for name, grid in restored.items():
+    assert lines(f"grids/{name}.csv", "ended") == grid_lines(grid), f"the grid for {name} is wrong"
+
+# 1994 has one more ocean cell than 1971, so it has room for this file's end mark.
+assert list(csv.reader(lines("undecided.csv", "ended")))[1:] == [
+    ["a ended", "its last number could be an end mark or a value, since masks fit both ways"],
+]
