@@ -28,6 +28,17 @@ The exit code is 0 if every file was restored, and 1 if some are undecided, even
 - **A mask** is a text map of the whole globe, with `#` for land and `.` for ocean. Its first line is the northernmost row, and its left edge is at 0°. Masks of the same width and height, with land in the same cells, are one mask, reported under the name that comes first by bytes.
 - **A data file** is a list of little-endian, signed 16-bit numbers, in hundredths of a degree.
 - **A marker** is a value that means "not measured". Name each as it's stored, from -32768 to 32767, as in `--missing -999 --missing -32768`. Without that, nothing is a marker. It counts as a value when masks are fitted, and lands unchanged in its cell, so -999 is written as -9.99.
+- **An end mark** is one extra number after a file's last value. Name it as it's stored, from -32768 to 32767, as in `--end-mark 32767`. Files with and without one can be mixed in a run. It isn't one of the file's values, so it's not counted, scored or written. The same number earlier in a file is a value, and can be a marker.
+
+A file with no end mark could end in that number too, as its last temperature or a marker. So when a file ends in it, the masks decide:
+
+| A mask fits the file | Its last number |
+|-|-|
+| only without that number, or neither way | is an end mark |
+| only with it | is a value, as it is without `--end-mark` |
+| both ways | could be either, so the file is undecided |
+
+Masks fit both ways only if their ocean counts differ by one. If you know that such a file has an end mark, run it again without the larger mask, and if you know that it has none, without `--end-mark`. **If a file's true mask isn't among yours, or it has lost a value, the masks can decide wrongly.**
 
 ## The score and the margin
 A score is the root mean square of the temperature steps between ocean cells that share an edge, in degrees, to six places. Lower is smoother. The mean step between two rows is taken off their north-south steps first, since the cooling toward the poles would drown the signs of a wrong reading. Every step to or from a marker is left out, of that mean too.
@@ -81,12 +92,14 @@ These hold for any masks, options and file contents.
 - Copies of a mask are tried as one, under the first of their names. A mask that differs in any cell, or in its shape, is kept.
 - A run that finishes has gone through all your files. Each is examined from its own bytes, with those masks and your options.
 - A mask is considered only when its ocean cell count equals the file's value count. Every mask that fits is read in every order that you allow.
+- A file's values are all of its numbers, unless the last equals your `--end-mark` and no mask has a cell for it. Then just that one is left out.
+- No grid is made without a file's last number if a mask fits the file with it. None is made with a last number that equals your `--end-mark` if a mask fits without it.
 - In a restored grid, every stored value is unchanged and in exactly one ocean cell. Every ocean cell has a value, and no land cell does.
 - Scanning that grid in the winning order gives the file's values again, and no other grid on that mask does. The winning score is that grid's.
 - A file is restored only if every other mask, order and grid that could have made it scores worse by more than the margin. That's among the masks and starts that you gave. Starts with only land between them count as one, and are proved to give the same grid.
 - A grid's score is the same whichever numbers its markers have.
 - No restored grid scores above your `--max-score`, or has no steps left to score.
-- A file is undecided only if it can't be read, it has an odd number of bytes, no mask fits, its best score is above your limit, its best two readings are within the margin, the best has no steps left, the old reader differs, or its grid can't be saved.
+- A file is undecided only if it can't be read, it has an odd number of bytes, no mask fits, masks fit both with and without what may be its end mark, its best score is above your limit, its best two readings are within the margin, the best has no steps left, the old reader differs, or its grid can't be saved.
 - A file is reported as restored only once its grid is saved, and a grid is only ever saved for a file that passed every check.
 - A file that can't be read, or whose grid or partial grid can't be saved, doesn't end the run, unless what the failed save left can't be removed.
 - A run that finishes saves the report, and only once it has been given every file's own outcome.
@@ -110,6 +123,7 @@ The proofs stop at the score's formula and at the text that's written. They show
 **Only tested:**
 - The score's formula, with and without markers, against a plain version on small random grids, and against another in Python at real size.
 - That a whole file's report is the same whichever number its marker has.
+- That a file which doesn't end in the `--end-mark` number gets exactly what it gets without the option, and that one whose end mark is left out gets exactly what a trimmed copy gets.
 - The names and text of the output files, the path that each mask is read from, the messages, and reading the options.
 - That a run finishes when nothing is wrong, and exits with 1 if some files are undecided.
 - That a mask which is nearly all land doesn't slow the search.
