@@ -92,7 +92,7 @@ These hold for any masks, options and file contents.
 - Copies of a mask are tried as one, under the first of their names. A mask that differs in any cell, or in its shape, is kept.
 - A run that finishes has gone through all your files. Each is examined from its own bytes, with those masks and your options.
 - A mask is considered only when its ocean cell count equals the file's value count. Every mask that fits is read in every order that you allow.
-- A file's values are all of its numbers, unless the last equals your `--end-mark` and no mask has a cell for it. Then just that one is left out.
+- A file's values are all of its numbers, unless the last equals your `--end-mark` and no mask fits the file with it. Then just that one is left out.
 - No grid is made without a file's last number if a mask fits the file with it. None is made with a last number that equals your `--end-mark` if a mask fits without it.
 - In a restored grid, every stored value is unchanged and in exactly one ocean cell. Every ocean cell has a value, and no land cell does.
 - Scanning that grid in the winning order gives the file's values again, and no other grid on that mask does. The winning score is that grid's.
