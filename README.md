@@ -86,43 +86,51 @@ The file's reason gains the first of these endings that applies. Markers aren't 
 If all 5,760 readings of a 1440 by 720 file tie, salvage takes about half as long again, and about 15 MB more memory.
 
 ## What's proved
-These hold for any masks, options and file contents.
+These hold for any masks, options and file contents, within the limits that are listed below.
 
 - Every file in the masks folder is loaded, unless its name starts with a dot. A map is accepted exactly when it's a rectangle of `#` and `.`, and its ocean is where the dots are.
 - Copies of a mask are tried as one, under the first of their names. A mask that differs in any cell, or in its shape, is kept.
 - A run that finishes has gone through all your files. Each is examined from its own bytes, with those masks and your options.
-- A mask is considered only when its ocean cell count equals the file's value count. Every mask that fits is read in every order that you allow.
-- A file's values are all of its numbers, unless the last equals your `--end-mark` and no mask fits the file with it. Then just that one is left out.
-- No grid is made without a file's last number if a mask fits the file with it. None is made with a last number that equals your `--end-mark` if a mask fits without it.
+- A last number that equals your `--end-mark` is taken just as the table under Inputs says, so a file that masks fit both ways never gets a grid. No other number is ever left out of a file's values.
+- A mask is considered only when its ocean cell count equals the file's value count. Unless masks fit both ways, every mask that fits is read in every order that you allow.
 - In a restored grid, every stored value is unchanged and in exactly one ocean cell. Every ocean cell has a value, and no land cell does.
 - Scanning that grid in the winning order gives the file's values again, and no other grid on that mask does. The winning score is that grid's.
-- A file is restored only if every other mask, order and grid that could have made it scores worse by more than the margin. That's among the masks and starts that you gave. Starts with only land between them count as one, and are proved to give the same grid.
+- A file is restored only if every other mask, order and grid that could have made it scores worse by more than the margin. Starts with only land between them count as one, and are proved to give the same grid.
 - A grid's score is the same whichever numbers its markers have.
 - No restored grid scores above your `--max-score`, or has no steps left to score.
-- A file is undecided only if it can't be read, it has an odd number of bytes, no mask fits, masks fit both with and without what may be its end mark, its best score is above your limit, its best two readings are within the margin, the best has no steps left, the old reader differs, or its grid can't be saved.
+- A file is undecided only for one of these reasons:
+  - It can't be read, or has an odd number of bytes.
+  - No mask fits, or masks fit both with and without what may be its end mark.
+  - Its best score is above your limit, its best two readings are within the margin, or the best has no steps left.
+  - The old reader differs, or its grid can't be saved.
 - A file is reported as restored only once its grid is saved, and a grid is only ever saved for a file that passed every check.
-- A file that can't be read, or whose grid or partial grid can't be saved, doesn't end the run, unless what the failed save left can't be removed.
+- A file that can't be read, or whose grid or partial grid can't be saved, doesn't end the run, unless the file is too big for memory, or a failed save leaves a grid that can't be removed.
 - A run that finishes saves the report, and only once it has been given every file's own outcome.
 - A run that finishes exits with 0 exactly when every file was restored, and with 2 exactly when one couldn't be read, its grid couldn't be saved, or the old reader differed.
 
 With `--salvage`:
 
 - Only a file whose best two readings are within the margin, and whose best score is within your limit, gets an ending. Every such file gets one.
-- Whatever a partial grid shows in a cell, a value or land, is there in every grid that could have made the file and scores within the margin. That's among the masks and starts that you gave.
+- Whatever a partial grid shows in a cell, a value or land, is there in every grid that could have made the file and scores within the margin.
 - A cell is doubtful only if a close reading has something else there.
 - The grid that's split between the partial grid and its list has each stored value, unchanged, in exactly one ocean cell.
 - A file is salvaged only if every close reading has steps, their masks have one shape, and the measured values outside the doubtful cells reach your percentage.
 - A file is reported as salvaged only once its partial grid is saved. That's only saved after its list, and for no file that failed a check.
 
-The proofs stop at the score's formula and at the text that's written. They show that the right grid is scored and compared, and take the scoring code's number, and whether it found any steps, as they come. They show that the right grid and outcome are handed over to be written, and not how those are spelled. They don't rule out a panic or running out of memory, and they can't show that the smoothest reading is the true one.
+**The limits of the proofs:**
+- **The smoothest reading may not be the true one.** A grid or a partial grid is only compared with readings from the masks and starts that you gave.
+- **An end mark can still end up in a grid.** If an end-marked file has lost one value, a mask fits it with the mark counted. It can then be restored with no warning, and with every value after the loss in the wrong cell. In the same way, a real last value can be dropped as an end mark if the file's true mask isn't among yours.
+- **The score's formula is only tested,** and so is whether a reading has any steps left. What's proved is that the right grids are scored, and that their scores are rightly compared.
+- **The text in the output files is only tested.** What's proved is that the right grid and outcome are handed over to be written.
+- **A run can still crash, or run out of memory.** One input that's too big for memory ends it with exit code 102 and no report, even if no mask fits that file.
 
-**Checked on every run:** the old reader has to unpack the same grid, with land in the same cells, or the grid is withheld. It's proved that this check is made on the very grid that's saved, with the winning mask and order and the file's values. A partial grid is checked in the same way, before its doubtful cells are emptied. The C code runs in a sandbox, and nothing is proved about it.
+**Checked on every run:** the old reader has to unpack the same grid, with land in the same cells, or the grid is withheld. It's proved that this check is made on the very grid that's saved, with the winning mask and order and the file's values. A partial grid is checked in the same way, before its doubtful cells are emptied. Since the old reader is told the mask and order, its agreeing doesn't show that they're the true ones. The C code runs in a sandbox, and nothing is proved about it.
 
 **Your files are kept.** The compiler checks that files are only ever saved under new names. It's proved that only two things are ever removed: a result whose save has just failed, under a name that was free before it, and a list that was just saved, once its partial grid couldn't be and is known not to be there.
 
 **Only tested:**
 - The score's formula, with and without markers, against a plain version on small random grids, and against another in Python at real size.
-- That a whole file's report is the same whichever number its marker has.
+- That without `--end-mark`, a whole file's report is the same whichever number its marker has. With it, the report can differ if the file ends in a marker that has the end mark's number.
 - That a file which doesn't end in the `--end-mark` number gets exactly what it gets without the option, and that one whose end mark is left out gets exactly what a trimmed copy gets.
 - The names and text of the output files, the path that each mask is read from, the messages, and reading the options.
 - That a run finishes when nothing is wrong, and exits with 1 if some files are undecided.
