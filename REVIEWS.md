@@ -28,3 +28,40 @@ Each follows the rules as they're written, or is a gap that README.md or NOTES.m
 5. **Should a second `--end-mark` be refused?** It silently replaces the first, where a second `--missing` adds to it. With `--end-mark -999 --end-mark 32767`, a file that ends in -999 gets `no mask has exactly 43,282 ocean cells`.
 
 I also saw the two costs that the open question in NOTES.md names, for masks whose ocean counts differ by one. An end-marked file on the smaller is undecided. A file on the larger that ends in a marker is undecided if that's the end mark's number, and restored if it's another, against rule 9.
+
+## 2027-01-08, second review, at 16aae78
+Two small bugs, neither of which touches a grid, and three things for the owner to decide, each of which can give a wrong grid with no warning. The code hasn't changed since the review above, so its bug and its questions are still open.
+
+### What I tried
+- 576 files made from known grids, up to 360 by 180, with noise, sea ice, whole degrees, kelvin, clouds or whole sectors of markers, and bad values. With `--margin 0.002 --salvage 50`, only those with bad values gave a wrong grid or partial grid.
+- Files with one flipped bit, and starts at the middle of a cell, which are both below. Files with a zeroed block, or stored by columns or in alternating directions, were never restored wrongly.
+- Repeated and mistyped options, many spellings of the two folders, names that look alike or just fit, and running through a link, on one core or with no environment.
+- Signals, a 70 s pause, killing the old reader's process, and closed or full standard output.
+- A map of 21600 by 10800 with two starts (19 s, 4.2 GB), 600 files of 1440 by 720 (no growth in memory), and 3,000 masks that all fit. Every mask stays in memory, at 9 bytes a cell, so 600 of 1440 by 720 took 5.4 GB.
+
+### Bugs
+**1. A failure to write standard output goes unreported if any file is undecided.**
+
+    $ tmp/main --masks samples/masks --margin 0.002 --out tmp/out samples/archive/* >/dev/full
+
+- **Right answer:** exit code 101. README.md says so for when "standard output can't be written", and reel-07 by itself gets that, with a message.
+- **What it did:** it exited with 1, and put nothing on standard error. The grids and reports were saved, so only the printed lines were lost.
+
+**2. An output folder that's written as `FOLDER/.` is refused.**
+
+    $ mkdir tmp/empty
+    $ tmp/main --masks samples/masks --margin 0.002 --out tmp/empty/. samples/archive/reel-07
+
+- **Right answer:** reel-07 is restored, since the folder is empty. `--out .`, `--out FOLDER/./` and `--masks FOLDER/.` all work.
+- **What it did:** it exited with 2, and said `coastline: "(an invalid path, such as one with a name that's empty, . or .., or contains a slash)": the path or the operation is invalid`, which names neither the option nor the folder.
+
+### For the owner to decide
+Each follows the rules as they're written. The worst is first.
+
+1. **Should one bad temperature be able to decide a whole file's reading?** Steps are squared, so a reading that puts a bad value beside land can beat the true one. README.md warns of an unnamed marker, but not of damage, which no option can name.
+   - In a copy of reel-07, I changed the byte at offset 1031 from 8 to 0, which turns 22.53 into 2.05. With `--margin 0.002` it's restored on 1985.txt from 340E, with exit code 0 and 1,728 cells wrong. It leads by 0.013317, three times what the undamaged file leads by. Its score is 0.39, against 0.23.
+   - Flipping that bit in each of its 1,738 values in turn, 785 copies were restored wrongly, 67 rightly, and 886 were undecided.
+   - At 360 by 180, that bit gave no wrong grid in 60 files, but the next higher one gave 20. Those scored 0.23 or more, against 0.08, so a tight `--max-score` would catch them.
+   - With one value in 1,000 too warm by 20 degrees, 34 of 39 partial grids showed wrong values, though the true mask and start were among those tried.
+2. **Should a second `--masks` be refused, or add to the first?** It silently replaces it. With 1971.txt in old/ and the other sample masks in new/, `--masks old --masks new --margin 0.002` restores reel-07 on 1985.txt, with exit code 0 and 39 cells wrong. A second `--margin` replaces the first too. It's the same question as for `--end-mark` above.
+3. **Should a `--start` within a millionth of a degree of a cell's middle count as that middle?** NOTES.md says that a scan from the middle begins with that cell. But on a grid of 1/3° or 1/12°, the first cell's middle can't be written in the six places that are allowed. On a 1080 by 540 mask, I packed two files that begin each row with that cell, one eastward and one westward. With `--margin 0.002`, `--start 0.166667` restored the eastward one a column off, with 297,379 cells wrong and a lead of 0.039852. `--start 0.166666` did the same to the westward one. Giving both starts, or none, restored both rightly.
