@@ -173,6 +173,9 @@ test "a bad value names its option, and nothing is written" with scenarios {
       ("--max-score", "-1"),
       ("--max-score", "rough"),
       ("--max-score", "0.0000001"),
+      ("--max-step", "-1"),
+      ("--max-step", "steep"),
+      ("--max-step", "0.0000001"),
       ("--missing", "32768"),
       ("--missing", "-32769"),
       ("--missing", "-9.99"),
@@ -822,5 +825,44 @@ test "a file that masks fit with and without its last number is undecided" with 
     expect results_of("mar") == []
     expect read_file("out/undecided.csv") == "file,reason\nmar,\"{reason}\"\n"
     expect row_of("mar", "out/report.csv") == ["undecided"] + List<Text>.filled(11, "")
+  })
+}
+
+// `clear_feb`, with the bit that's worth 20.48 degrees flipped in its first value.
+const damaged_feb = "38:0S0I0>06060H0P0T0M0F0>0<0B0I0R0Q0F0@0M0X0^0V0"
+const damage_found = "the best reading has 123.42 beside 143.87"
+
+test "a file with a step over the limit gets no grid, and keeps its readings" with scenarios {
+  with_islands(() => {
+    write_file("damaged", damaged_feb)
+    write_file("gap", "30:0S0I0>06060H0P0~~M0F0>0<0B0I0R0Q0F0@0M0X0^0V0")
+    expect run_command("{islands} --margin 0.002 --missing 32382 --max-step 4 damaged feb gap")
+      == CommandResult {
+        exit_code: 1,
+        stdout: "damaged: undecided: {damage_found}\n{feb_clear}"
+          + "gap: restored: 1971.txt (southward, eastward from 0E) leads by 0.008003\n",
+      }
+
+    expect results_of("damaged") == []
+    expect read_file("out/undecided.csv") == "file,reason\ndamaged,{damage_found}\n"
+
+    _ = run_command("--masks masks --out o --start 0 --margin 0.002 damaged")
+    row = row_of("damaged", "out/report.csv")
+    expect row[..2] == ["undecided", ""] and row[2..] == row_of("damaged")[2..]
+  })
+}
+
+test "the step's limit comes after the score's, and before the margin and salvage" with scenarios {
+  with_islands(() => {
+    write_file("damaged", damaged_feb)
+    limits = "--max-score 1 --max-step 0.11"
+    expect run_command("{islands} --margin 0.002 {limits} --salvage 90 feb jan damaged")
+      == CommandResult {
+        exit_code: 1,
+        stdout: "{feb_clear}jan: undecided: the best reading has 123.55 beside 123.68\n"
+          + "damaged: undecided: the best score, 4.456436, is over the limit\n",
+      }
+
+    expect results_of("jan") == [] and read_file("out/rivals.csv") == "{rivals_header}\n"
   })
 }
