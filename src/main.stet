@@ -1,12 +1,13 @@
 // coastline --masks FOLDER --margin DEGREES --out FOLDER [--start LONGITUDE]...
-//   [--missing VALUE]... [--end-mark VALUE] [--max-score DEGREES] [--salvage PERCENT] FILE...
+//   [--missing VALUE]... [--end-mark VALUE] [--max-score DEGREES] [--max-step DEGREES]
+//   [--salvage PERCENT] FILE...
 import cli
 import error
 import io
 import printf
 import system
 import ./masks { Mask }
-import ./outcomes { Outcome, ScoreLimit, Search }
+import ./outcomes { Outcome, Limit, Search }
 import ./readings { Margin }
 import ./reports { Report }
 import ./salvage { Partial, Threshold }
@@ -34,6 +35,7 @@ claim before Search.examine(search, _) {
       and search.missing == options.missing
       and search.end_mark == options.end_mark
       and search.max_score == options.max_score
+      and search.max_step == options.max_step
       and search.salvage == options.salvage
       and any load_masks(folder) returned known {
         folder == options.masks.path() and search.known == masks.without_copies(known)
@@ -64,7 +66,8 @@ data Options {
   starts: List<Longitude>,  // a known starting longitude, in degrees east (default: every column)
   missing: List<i16>,       // a stored number that means "not measured", such as -999
   end_mark: i16?,           // a stored number that some files have after their last value
-  max_score: ScoreLimit?,   // leave a file undecided if its best score is above this
+  max_score: Limit?,        // leave a file undecided if its best score is above this
+  max_step: Limit?,         // or if two neighbors in its best reading differ by more than this
   salvage: Threshold?,      // keep what a file's close readings agree on, if it's this much of it
 }
 
@@ -77,6 +80,7 @@ Options is cli.Cli {
   missing as "--missing VALUE",
   end_mark as "--end-mark VALUE",
   max_score as "--max-score DEGREES",
+  max_step as "--max-step DEGREES",
   salvage as "--salvage PERCENT"
 }
 
@@ -106,6 +110,7 @@ fn run(options: Options) -> u8 {
     missing: options.missing,
     end_mark: options.end_mark,
     max_score: options.max_score,
+    max_step: options.max_step,
     salvage: options.salvage,
   }
 

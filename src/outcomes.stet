@@ -5,8 +5,9 @@ import ./readings { BestTwo, Margin, Origin, Reading }
 import ./salvage { Ending, Partial, Threshold }
 import ./scanning { Longitude, is_only_grid }
 import ./smoothness { Degrees, grid_score }
+import ./steps
 
-pub type ScoreLimit = Degrees where it >= 0, "can't be negative"
+pub type Limit = Degrees where it >= 0, "can't be negative"
 
 pub data Search {
   known: List<Mask>,
@@ -14,7 +15,8 @@ pub data Search {
   margin: Margin,
   missing: List<i16> = [],
   end_mark: i16? = none,
-  max_score: ScoreLimit? = none,
+  max_score: Limit? = none,
+  max_step: Limit? = none,
   salvage: Threshold? = none,
 }
 
@@ -62,6 +64,12 @@ pub fn Search.examine(self, contents: [u8]) -> Outcome {
   // No grid is rougher than the user's limit.
   claim if result is :restored(two, grid) and @max_score is some(limit) {
     grid_score(@known[two.best.mask], grid.cells, @missing).degrees <= limit
+  }
+
+  // No grid or partial grid comes from a reading that has a step over the user's limit.
+  claim if result is :restored(_, grid) | :disputed(_, _, :salvaged(_, Partial { best: grid, .. }))
+      and @max_step is some(limit) {
+    steps.are_within(limit, grid, @missing)
   }
 
   // No grid wins just because its markers left nothing to score.

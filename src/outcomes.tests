@@ -56,7 +56,7 @@ test "it makes no difference which number stands for not measured" (
   height: Side,
   pool: [i16?; 36],
   markers: (i16, i16),
-  max_score: ScoreLimit?,
+  max_score: Limit?,
   is_salvaging: Bool,
 ) {
   mask = any_mask(width, height)
