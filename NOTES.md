@@ -19,12 +19,14 @@
 13. Only a salvaged file gets a partial grid, and a partial grid is never left without its list, even by a kill or a failing disk.
 14. A file's end mark isn't one of its values. It's never counted, scored or written.
 15. A file that doesn't end in the `--end-mark` number gets exactly what it gets without that option.
+16. No grid or partial grid comes from a best reading in which two measured neighbors differ by more than my `--max-step`.
 
 ## Other rules
 - A gap of exactly the margin counts as within it, so a tie is undecided even with a margin of 0. The gap is between the scores as they're reported.
 - A best score of exactly `--max-score` passes, as it's reported. One above it is undecided for that reason, even if the runner-up is within the margin.
+- A step of exactly `--max-step` passes. If several pairs differ most, the reason gives the one with the lowest value. Only the best reading is looked at, which in a tie is the first that's tried.
 - A reading that has no steps left scores 0, and is ranked like any other. If it leads by more than the margin, the reason is `too few measured cells touch`, and otherwise it's the margin's.
-- A file that's over the limit, or has too few measured cells that touch, gets no grid. Its row in report.csv has both readings, and old_reader is empty.
+- A file that's over either limit, or has too few measured cells that touch, gets no grid. Its row in report.csv has both readings, and old_reader is empty.
 - A bad value for an option stops the run before anything is written, and the message names the option.
 - A file has one end mark at most, as its last number. The same number anywhere earlier is a value, and a file with an odd number of bytes has no end mark.
 - A last number that equals `--end-mark` is an end mark, unless a mask fits the file with that number counted. If masks fit only that way, it's a value.

@@ -52,6 +52,13 @@ The smoothest reading is a best guess. With coarse or noisy grids, or masks that
 
 **A file of nearly all markers gives little to go on.** A reading with no steps left scores 0, and if it wins, the file is undecided. But one with just a few steps can win by chance, and be restored.
 
+## Damaged values
+**One damaged value can decide a file's reading,** since the reading that hides it best can beat the true one. In a noisy file, the score hardly shows it.
+
+`--max-step DEGREES` looks in the best reading for the two measured cells that share an edge, across 0° too, and differ most, with no mean taken off. If they differ by more than that, the file is undecided and isn't salvaged, and its reason gives the pair: `the best reading has 123.42 beside 143.87`. Only `--max-score`'s reason comes before it. Choose a limit just above what files you trust need.
+
+**This limit misses small errors, and cells with no measured neighbor.** A wrong reading can still pass if it puts the bad value in such a cell, or among values like it.
+
 ## Salvage
 Masks that differ in a few cells score almost alike, and leave a file undecided, though they agree on most of it. `--salvage PERCENT` keeps that part, for a file that's undecided because of the margin. Its **close readings** are the best and all that score within the margin of it, even above `--max-score`. A cell is **doubtful** unless they all have the same number there, or all have land.
 
@@ -98,10 +105,12 @@ These hold for any masks, options and file contents, within the limits that are 
 - A file is restored only if every other mask, order and grid that could have made it scores worse by more than the margin. Starts with only land between them count as one, and are proved to give the same grid.
 - A grid's score is the same whichever numbers its markers have.
 - No restored grid scores above your `--max-score`, or has no steps left to score.
+- No grid or partial grid comes from a best reading in which two measured neighbors differ by more than your `--max-step`.
 - A file is undecided only for one of these reasons:
   - It can't be read, or has an odd number of bytes.
   - No mask fits, or masks fit both with and without what may be its end mark.
   - Its best score is above your limit, its best two readings are within the margin, or the best has no steps left.
+  - Its best reading has a step above your limit. The pair that's given differs most, and has the lowest value of any that tie.
   - The old reader differs, or its grid can't be saved.
 - A file is reported as restored only once its grid is saved, and a grid is only ever saved for a file that passed every check.
 - A file that can't be read, or whose grid or partial grid can't be saved, doesn't end the run, unless the file is too big for memory, or a failed save leaves a grid that can't be removed.
@@ -110,7 +119,7 @@ These hold for any masks, options and file contents, within the limits that are 
 
 With `--salvage`:
 
-- Only a file whose best two readings are within the margin, and whose best score is within your limit, gets an ending. Every such file gets one.
+- Only a file whose best two readings are within the margin, and whose best reading is within your limits, gets an ending. Every such file gets one.
 - Whatever a partial grid shows in a cell, a value or land, is there in every grid that could have made the file and scores within the margin.
 - A cell is doubtful only if a close reading has something else there.
 - The grid that's split between the partial grid and its list has each stored value, unchanged, in exactly one ocean cell.

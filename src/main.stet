@@ -355,7 +355,7 @@ fn save_report(take report: Report, out: Path, with_rivals: Bool) {
 fn exit_code(outcome: Outcome) -> u8 {
   match outcome {
     :restored(_, _) => 0
-    :too_rough(_) | :too_close(_) | :too_few_steps(_) | :no_mask_fits(_) => 1
+    :too_rough(_) | :too_steep(_, _) | :too_close(_) | :too_few_steps(_) | :no_mask_fits(_) => 1
     :odd_size | :unclear_end => 1
     :disputed(_, _, :too_few_steps | :shapes_differ | :too_little_agreed(_) | :salvaged(_, _)) => 1
     :old_reader_differs(_) | :unreadable(_) | :unsaved(_) => trouble

@@ -5,7 +5,7 @@ import ./readings { BestTwo, Margin, Origin, Reading }
 import ./salvage { Ending, Partial, Threshold }
 import ./scanning { Longitude, is_only_grid }
 import ./smoothness { Degrees, grid_score }
-import ./steps
+import ./steps { Step }
 
 pub type Limit = Degrees where it >= 0, "can't be negative"
 
@@ -24,6 +24,7 @@ pub data Search {
 pub type Outcome =
   | restored(BestTwo, Grid)
   | too_rough(BestTwo)
+  | too_steep(BestTwo, Step)
   | too_close(BestTwo)
   | disputed(BestTwo, close: List<Reading>, Ending)
   | too_few_steps(BestTwo)
@@ -137,6 +138,10 @@ pub fn Search.examine(self, contents: [u8]) -> Outcome {
       @has_best(two, stored) and two.runner_up.score - two.best.score > @margin
     :too_rough(two) =>
       @has_best(two, stored) and @max_score is some(limit) and two.best.score > limit
+    :too_steep(two, step) => @has_best(two, stored)
+      and @max_step is some(limit)
+      and 10_000 * (Int(step.high) - step.low) > limit.units
+      and step.is_steepest_in(@grid_of(two.best, stored), @missing)
     :too_close(two) | :disputed(two, _, _) =>
       @has_best(two, stored) and two.runner_up.score - two.best.score <= @margin
     :no_mask_fits(count) => count == stored.size
@@ -145,13 +150,22 @@ pub fn Search.examine(self, contents: [u8]) -> Outcome {
     :unreadable(_) | :unsaved(_) => false
   }
 
-  // Being over the limit comes before any other reason.
-  claim if result is :too_close(two)
+  // The score's limit comes before any other reason, and the step's comes next.
+  claim if result is :too_steep(two, _)
+        | :too_close(two)
         | :disputed(two, _, _)
         | :too_few_steps(two)
         | :old_reader_differs(two)
       and @max_score is some(limit) {
     two.best.score <= limit
+  }
+
+  claim if result is :too_close(two)
+        | :disputed(two, _, _)
+        | :too_few_steps(two)
+        | :old_reader_differs(two)
+      and @max_step is some(limit) {
+    steps.are_within(limit, @grid_of(two.best, stored), @missing)
   }
 
   numbers = stored_numbers(contents) else return :odd_size
@@ -160,6 +174,8 @@ pub fn Search.examine(self, contents: [u8]) -> Outcome {
   match readings.choose(@known, @starts, values, @missing, @margin) {
     :no_mask_fits => :no_mask_fits(values.size)
     :clear(two) | :too_close(two, _) if @is_over_limit(two.best.score) => :too_rough(two)
+    :clear(two) | :too_close(two, _) if @step_over_limit(two.best, values) is some(step) =>
+      :too_steep(two, step)
     :too_close(two, close) => {
       threshold = @salvage else return :too_close(two)
       proof readings.give_their_origins(close, @known, @starts, values)
@@ -168,7 +184,7 @@ pub fn Search.examine(self, contents: [u8]) -> Outcome {
     :clear(two) if not two.best.has_steps => :too_few_steps(two)
     :clear(two) => {
       mask = @known[two.best.mask]
-      grid = Grid.restore(mask, two.best.order, values)
+      grid = @grid_of(two.best, values)
       proof is_only_grid(two.best.order, grid.cells, mask)
       spec found = Origin { mask: two.best.mask, order: two.best.order, cells: grid.cells }
       prove found.explains(@known, @starts, values)
@@ -185,6 +201,21 @@ pub spec fn Search.has_best(self, two: BestTwo, stored: [i16]) -> Bool {
 
 fn Search.is_over_limit(self, score: Degrees) -> Bool {
   @max_score is some(limit) and score > limit
+}
+
+// Returns the reading's steepest step, if that's over the user's limit.
+fn Search.step_over_limit(self, reading: Reading, stored: [i16]) -> Step? {
+  proved require reading.fits(@known, stored)
+
+  limit = try @max_step
+  step = try steps.steepest(@grid_of(reading, stored), @missing)
+  if step.size() > limit { step } else { none }
+}
+
+fn Search.grid_of(self, reading: Reading, stored: [i16]) -> Grid {
+  proved require reading.fits(@known, stored)
+
+  Grid.restore(@known[reading.mask], reading.order, stored)
 }
 
 // Returns how many of a file's numbers are values, or none if there's no telling. A file with no

@@ -37,6 +37,17 @@ test "a file is restored until its score is over the limit, whatever the margin"
     == :too_rough(two)
 }
 
+test "a file is restored until its steepest step is over the limit, whatever the margin" {
+  contents = packed_climate(continents("early", 0), Order { direction: :westward, start: 5 })
+  :restored(two, grid) = search(0).examine(contents) else panic("it wasn't restored")
+
+  // Each row is 4 degrees colder than the one before it, on the way to a pole.
+  expect Search { ..search(0), max_step: 4 }.examine(contents) == :restored(two, grid)
+  expect Search { ..search(99), max_step: 4 }.examine(contents) == :too_close(two)
+  expect Search { ..search(each(0, 99)), max_step: 3.999999 }.examine(contents)
+    == :too_steep(two, Step { low: -20, high: 380 })
+}
+
 test "a file of nothing but markers ties with itself" {
   markers = List.filled(continents("early", 0).ocean_count(), i16(-999))
   expect Search { ..search(0), missing: [-999], max_score: 0 }.examine(file_of(markers))
@@ -57,6 +68,7 @@ test "it makes no difference which number stands for not measured" (
   pool: [i16?; 36],
   markers: (i16, i16),
   max_score: Limit?,
+  max_step: Limit?,
   is_salvaging: Bool,
 ) {
   mask = any_mask(width, height)
@@ -75,6 +87,7 @@ test "it makes no difference which number stands for not measured" (
         margin: 0,
         missing: [marker],
         max_score,
+        max_step,
         salvage: threshold,
       },
       cells.map(cell => cell else marker),

@@ -30,7 +30,7 @@ pub fn Report.add(edit self, name: Str, outcome: Outcome, known: [Mask]) {
     :restored(two, _) | :unsaved(two) | :disputed(two, _, :salvaged(_, _) | :unsaved) =>
       ("same", two)
     :old_reader_differs(two) | :disputed(two, _, :old_reader_differs) => ("differs", two)
-    :too_rough(two) | :too_close(two) | :too_few_steps(two) => ("", two)
+    :too_rough(two) | :too_steep(two, _) | :too_close(two) | :too_few_steps(two) => ("", two)
     :disputed(two, _, :too_few_steps | :shapes_differ | :too_little_agreed(_)) => ("", two)
     :no_mask_fits(_) | :odd_size | :unclear_end | :unreadable(_) => ("", none)
   }
@@ -60,6 +60,8 @@ pub fn explain(outcome: Outcome, known: [Mask]) -> Text {
   match outcome {
     :restored(two, _) => "{describe(two.best, known)} leads by {two.gap()}"
     :too_rough(two) => "the best score, {two.best.score}, is over the limit"
+    :too_steep(_, step) =>
+      "the best reading has {Temperature.units(step.low)} beside {Temperature.units(step.high)}"
     :too_close(two) => describe_gap(two, known)
     :disputed(two, _, ending) => "{describe_gap(two, known)}; {describe_ending(ending)}"
     :too_few_steps(_) => "too few measured cells touch"

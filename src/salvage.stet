@@ -56,7 +56,8 @@ pub fn attempt(
 
   // The grid is the best reading's, and the old reader gave all of it.
   claim if result is :salvaged(_, partial) {
-    is_permutation(ocean_values(partial.best.cells), stored)
+    partial.best == Grid.restore(known[first.mask], first.order, stored)
+      and is_permutation(ocean_values(partial.best.cells), stored)
       and known[first.mask].outlines(partial.best.cells)
       and partial.best.width == known[first.mask].width
       and first.order.scan(partial.best.cells, partial.best.width) == stored
