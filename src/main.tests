@@ -866,3 +866,15 @@ test "the step's limit comes after the score's, and before the margin and salvag
     expect results_of("jan") == [] and read_file("out/rivals.csv") == "{rivals_header}\n"
   })
 }
+
+test "a start near a cell's middle begins with that cell, and any other at an edge" with scenarios {
+  with_islands(() => {
+    write_file("mar", "V0^0X0M0<0@0F0Q0R0I0B060>0F0M0T0P0H03060>0I0S0:0")
+    expect run_command("--masks masks --margin 0.002 --out middle --start 33.7 feb mar")
+      == CommandResult { stdout: "{feb_clear}mar: {backward_restored.replace(" 0E", " 45E")}" }
+
+    write_file("mar", backward)
+    expect run_command("--masks masks --margin 0.002 --out edge --start 11.25 feb mar")
+      == CommandResult { stdout: "{feb_clear}mar: {backward_restored}" }
+  })
+}

@@ -26,6 +26,12 @@ test "a scan from the middle of a cell begins with that cell" {
   expect starts_tried("....", [45, -45], :westward) == [1, 0]
 }
 
+test "a cell's middle can be rounded either way, on a grid of a third of a degree" {
+  start: Longitude = each(0.166666, 0.166667)
+  expect starts_tried(".".repeat(1080), [start], :eastward) == [0]
+  expect starts_tried(".".repeat(1080), [start], :westward) == [1]
+}
+
 test "starts with only land between them are one order" {
   expect starts_tried(".##.##\n.###.#", []) == [0, 1, 4]
   expect starts_tried("###", []) == [0]
