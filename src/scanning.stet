@@ -90,19 +90,24 @@ pub spec fn Order.is_like(self, other: Order, mask: Mask) -> Bool {
     and mask.has_only_land_between(@start, other.start)
 }
 
-// Counts the cells whose middles are west of the longitude. One whose middle is right on it counts
-// only if the scan goes west.
+// A longitude that's nearer to a cell's middle than to any edge means that the scan begins with
+// that cell. Any other means the nearest edge.
 pub spec fn edge_at(longitude: Longitude, width: Int, direction: RowDirection) -> Int {
   require width > 0
 
   cell = full_circle.units
   east = longitude.units * width
-  middles = match direction {
-    :eastward => (east - cell / 2).ceil_div(cell)
-    :westward => (east - cell / 2).floor_div(cell) + 1
+  column = east.floor_div(cell)
+  to_west_edge = east - column * cell
+  to_east_edge = cell - to_west_edge
+  to_middle = (to_west_edge - cell / 2).abs()
+  is_west_edge = if to_middle < min(to_west_edge, to_east_edge) {
+    direction is :eastward
+  } else {
+    to_west_edge < to_east_edge
   }
 
-  middles.floor_mod(width)
+  (if is_west_edge { column } else { column + 1 }).floor_mod(width)
 }
 
 // Returns the degrees east at which each row's scan begins.
