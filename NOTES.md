@@ -31,7 +31,7 @@
 - A file has one end mark at most, as its last number. The same number anywhere earlier is a value, and a file with an odd number of bytes has no end mark.
 - A last number that equals `--end-mark` is an end mark, unless a mask fits the file with that number counted. If masks fit only that way, it's a value.
 - If masks fit both with and without that number, the file is undecided: `its last number could be an end mark or a value, since masks fit both ways`. It has no readings in report.csv, and isn't salvaged.
-- A start is the edge between two columns. `--start` takes -360 to 360 and means each mask's nearest edge. From the very middle of a cell, the scan begins with that cell.
+- A start is the edge between two columns. `--start` takes -360 to 360 and is placed on each mask in turn. If it's nearer to a cell's middle than to any edge, the scan begins with that cell, in either direction. Any other, even one exactly between the two, means the nearest edge.
 - Starts that have only land between them, from pole to pole, are one reading, and the first that's tried is reported.
 - A mask with no neighboring ocean cells scores 0 however it's read, so any file that fits it is undecided.
 - Everything in the masks folder is a mask, unless its name starts with a dot. One that can't be read stops the run before anything is written, and so does a link that leads out of that folder.

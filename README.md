@@ -11,7 +11,7 @@ Restores ocean temperature grids that were stored as bare lists, with the land l
     reel-19: undecided: 1971.txt (southward, eastward from 0E) is only 0.000000 ahead of 1971.txt (northward, eastward from 0E)
     reel-23: undecided: no mask has exactly 1,024 ocean cells
 
-If you know which starting longitudes were in use, add `--start 0 --start 180` to try only those. Without that, a file of 1440 by 720 cells takes about 2 seconds on four cores, or 4 with a marker or two.
+If you know which starting longitudes were in use, add `--start 0 --start 180` to try only those. A start that's nearer to a cell's middle than to any edge means that the scan begins with that cell, in either direction, and any other means the nearest edge. Without `--start`, a file of 1440 by 720 cells takes about 2 seconds on four cores, or 4 with a marker or two.
 
 The `--out` folder has to be new or empty. It gets:
 
@@ -100,6 +100,7 @@ These hold for any masks, options and file contents, within the limits that are 
 - A run that finishes has gone through all your files. Each is examined from its own bytes, with those masks and your options.
 - A last number that equals your `--end-mark` is taken just as the table under Inputs says, so a file that masks fit both ways never gets a grid. No other number is ever left out of a file's values.
 - A mask is considered only when its ocean cell count equals the file's value count. Unless masks fit both ways, every mask that fits is read in every order that you allow.
+- Each `--start` allows just the cell or the edge that's described above, on a mask of any width.
 - In a restored grid, every stored value is unchanged and in exactly one ocean cell. Every ocean cell has a value, and no land cell does.
 - Scanning that grid in the winning order gives the file's values again, and no other grid on that mask does. The winning score is that grid's.
 - A file is restored only if every other mask, order and grid that could have made it scores worse by more than the margin. Starts with only land between them count as one, and are proved to give the same grid.

@@ -47,7 +47,7 @@ fn orders_going(direction: RowDirection, mask: Mask, starts: [Longitude]) -> Lis
   columns = if starts.is_empty() {
     List.filled_by(mask.width, column => column)
   } else {
-    starts.map(start => nearest_edge(start, mask.width, direction))
+    starts.map(start => start_edge(start, mask.width, direction))
   }
 
   prove every order: Order {
@@ -118,20 +118,20 @@ pub fn Order.start_longitude(self, mask: Mask) -> Angle {
   (full_circle * @start).div(mask.width, :half_even)
 }
 
-// Returns the column whose western edge is nearest. From the very middle of a cell, it picks the
-// edge that makes that cell the first one scanned.
-fn nearest_edge(longitude: Longitude, width: Int, direction: RowDirection) -> Int {
+// Returns the column from whose western edge the scan leaves. That's the last edge that it would
+// have crossed by a quarter of a cell beyond the longitude.
+fn start_edge(longitude: Longitude, width: Int, direction: RowDirection) -> Int {
   proved require width > 0
   claim result == edge_at(longitude, width, direction) and 0 <= result < width
 
-  rounding: Round = match direction {
-    :eastward => :half_down
-    :westward => :half_up
+  cell = full_circle.units
+  east = longitude.units * width
+  edge = match direction {
+    :eastward => (east + cell / 4).floor_div(cell)
+    :westward => (east - cell / 4).ceil_div(cell)
   }
 
-  edge = (longitude + full_circle).units.mul_div(width, full_circle.units, rounding)
-    else panic("an edge is at most twice the width")
-  edge % width
+  edge.floor_mod(width)
 }
 
 // Starts that have only land between them visit the ocean in the same sequence. They're one order,

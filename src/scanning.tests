@@ -16,7 +16,7 @@ test "each start is tried in four directions" {
   })
 }
 
-test "a longitude means the nearest edge, however it's written" {
+test "a longitude near an edge means that edge, however it's written" {
   expect starts_tried("....", [180, -180, 170]) == [2]
   expect starts_tried("....", [-90, 359, 0, 360, -360]) == [3, 0]
 }
@@ -24,6 +24,13 @@ test "a longitude means the nearest edge, however it's written" {
 test "a scan from the middle of a cell begins with that cell" {
   expect starts_tried("....", [45, -45], :eastward) == [0, 3]
   expect starts_tried("....", [45, -45], :westward) == [1, 0]
+}
+
+test "a start that's just as near to an edge as to a middle means the edge" {
+  direction = each(RowDirection.all)
+  expect starts_tried("....", [22.5, 157.5, -22.5], direction) == [0, 2]
+  expect starts_tried("....", [22.500001, 157.499999, -22.500001], direction)
+    == if direction is :eastward { [0, 1, 3] } else { [1, 2, 0] }
 }
 
 test "a cell's middle can be rounded either way, on a grid of a third of a degree" {
