@@ -878,3 +878,35 @@ test "a start near a cell's middle begins with that cell, and any other at an ed
       == CommandResult { stdout: "{feb_clear}mar: {backward_restored}" }
   })
 }
+
+test "a second folder of masks doesn't replace the first" with scenarios {
+  with_islands(() => {
+    write_file("old/1971", island_map)
+    write_file("new/1985", moved_map)
+    expect run_command("--masks old --masks new --margin 0.002 --out out --start 0 feb")
+      == refusal("--masks was given twice (see --help)")
+  })
+}
+
+test "only --start and --missing may be repeated, even with the same value" with scenarios {
+  all = "{end_marked} --missing 1 --max-score 1 --max-step 4 --salvage 90"
+  with_islands(() => {
+    for (option, value) in [
+      ("--masks", "masks"),
+      ("--margin", "0.002"),
+      ("--out", "out"),
+      ("--end-mark", "32382"),
+      ("--end-mark", "-22077"),
+      ("--max-score", "1"),
+      ("--max-step", "4"),
+      ("--salvage", "90"),
+    ] {
+      for again in ["{option} {value} feb", "feb {option}={value}"] {
+        expect run_command("{all} {again}") == refusal("{option} was given twice (see --help)")
+        expect not scenarios.main_host().edit_disk(disk => disk.is_folder("out"))
+      }
+    }
+
+    expect run_command("{all} --start 0 --missing 1 feb") == CommandResult { stdout: feb_clear }
+  })
+}
