@@ -13,6 +13,8 @@ Restores ocean temperature grids that were stored as bare lists, with the land l
 
 If you know which starting longitudes were in use, add `--start 0 --start 180` to try only those. A start that's nearer to a cell's middle than to any edge means that the scan begins with that cell, in either direction, and any other means the nearest edge. Without `--start`, a file of 1440 by 720 cells takes about 2 seconds on four cores, or 4 with a marker or two.
 
+Only `--start` and `--missing` may be repeated. Giving another option twice, even with the same value, is refused like a bad value.
+
 The `--out` folder has to be new or empty. It gets:
 
 | | |

@@ -92,7 +92,7 @@ fn main() -> u8 {
   claim every run(_) returned code { result == code }
   claim if run failed _ { result == trouble }
 
-  options = cli.read<Options>("coastline") catch e { return cli.report(e) }
+  options = cli.read<Options>("coastline", reject_repeats: true) catch e { return cli.report(e) }
   run(options) catch e {
     io.report(trouble, "coastline: {system.unquoted_line("{e}")}")
   }
