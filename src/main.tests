@@ -910,3 +910,27 @@ test "only --start and --missing may be repeated, even with the same value" with
     expect run_command("{all} --start 0 --missing 1 feb") == CommandResult { stdout: feb_clear }
   })
 }
+
+const mark_needed = "a mask fits only if its end mark is a value"
+
+test "a file that has lost a value doesn't get its end mark as a temperature" with scenarios {
+  with_islands(() => {
+    write_file("lost", "30:0S0I0>06060H0P0T0F0>0<0B0I0R0Q0F0@0M0X0^0V0~~")
+    write_file("feb", "{clear_feb}~~")
+    expect run_command("{end_marked} --missing -22077 lost feb")
+      == CommandResult { exit_code: 1, stdout: "lost: undecided: {mark_needed}\n{feb_clear}" }
+    expect results_of("lost") == []
+    expect row_of("lost", "out/undecided.csv") == [mark_needed]
+    expect row_of("lost", "out/report.csv") == ["undecided"] + List<Text>.filled(11, "")
+  })
+}
+
+test "a last number that's both the end mark and a marker is what the masks need" with scenarios {
+  with_islands(() => {
+    write_file("ice", "{clear_feb[..46]}~~")
+    write_file("feb", "{clear_feb}~~")
+    expect run_command("{end_marked} --missing 32382 ice feb") == CommandResult {
+      stdout: "ice: restored: 1971.txt (southward, eastward from 0E) leads by 0.008193\n{feb_clear}",
+    }
+  })
+}
