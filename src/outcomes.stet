@@ -129,6 +129,14 @@ pub fn Search.examine(self, contents: [u8]) -> Outcome {
     is_permutation(ocean_values(grid.cells), numbers_in(contents)[..contents.size / 2 - 1])
   }
 
+  // Whatever the masks are, a last number that equals the end mark is in no grid unless it's a
+  // marker.
+  claim if result is :restored(_, grid) | :disputed(_, _, :salvaged(_, Partial { best: grid, .. }))
+      and @ends_in_mark(contents)
+      and not @ends_in_marker(contents) {
+    is_permutation(ocean_values(grid.cells), numbers_in(contents)[..contents.size / 2 - 1])
+  }
+
   // The readings that are reported are the best two, and no file is refused without its reason.
   claim (result is :odd_size) == (contents.size % 2 == 1)
   claim (result is :unclear_end)
@@ -243,6 +251,10 @@ spec fn Search.values_in(self, contents: [u8]) -> [i16] {
 
 spec fn Search.ends_in_mark(self, contents: [u8]) -> Bool {
   contents.size % 2 == 0 and @end_mark is some(mark) and numbers_in(contents).last() == mark
+}
+
+spec fn Search.ends_in_marker(self, contents: [u8]) -> Bool {
+  numbers_in(contents).last() is some(last) and @missing.has(last)
 }
 
 spec fn Search.fits(self, count: Int) -> Bool {
