@@ -1,7 +1,7 @@
 # Notes
 
 ## Open questions
-- **Can a file with no end mark end in the `--end-mark` number,** as its last temperature or a marker? The ticket doesn't rule that out, and dropping such a value would break rules 2 and 9. So the masks decide, as the other rules below say, and a file that they fit both ways is undecided. That costs me a file whose mask has one ocean cell more or fewer than another of mine. It's undecided even if that number is its marker, where another number would have left no doubt. If no value can ever be that number, it could always be dropped.
+None.
 
 ## Rules that always hold
 1. A mask is considered only when its ocean cell count equals the file's value count.
@@ -12,14 +12,15 @@
 6. None of my files is ever changed or removed.
 7. No file is reported as restored unless its grid was saved and its score is within my limit.
 8. A copy of a mask never changes which files are restored, or their grids.
-9. Which number stands for "not measured" makes no difference. If I replace a file's marker with a number that's not in the file, and name that instead, its scores and its status are the same.
+9. Which number stands for "not measured" makes no difference. If I replace a file's marker with a number that's not in the file, and name that instead, its scores and its status are the same. The exception is a file that ends in its marker, when one of the two numbers is my `--end-mark` and a mask fits the file without it. With that number, the file is undecided if masks fit both ways, and otherwise it's read as having an end mark.
 10. Whatever a partial grid shows in a cell, a value or land, every reading within my margin has there too.
 11. Each stored value of a salvaged file is in its partial grid or its list, unchanged, exactly once.
 12. `--salvage` never changes which files are restored, or their grids.
 13. Only a salvaged file gets a partial grid, and a partial grid is never left without its list, even by a kill or a failing disk.
-14. A file's end mark isn't one of its values. It's never counted, scored or written.
+14. A file's end mark isn't one of its values. It's never counted, scored or written. The exception is a file that a mask fits only with its end mark counted, as when it has lost a value, if that number is also one of my markers. It's then read as a last marker.
 15. A file that doesn't end in the `--end-mark` number gets exactly what it gets without that option.
 16. No grid or partial grid comes from a best reading in which two measured neighbors differ by more than my `--max-step`.
+17. A file's last number never lands in a grid if it equals my `--end-mark` and isn't one of my markers.
 
 ## Other rules
 - A gap of exactly the margin counts as within it, so a tie is undecided even with a margin of 0. The gap is between the scores as they're reported.
@@ -29,8 +30,8 @@
 - A file that's over either limit, or has too few measured cells that touch, gets no grid. Its row in report.csv has both readings, and old_reader is empty.
 - A bad value for an option stops the run before anything is written, and the message names the option.
 - A file has one end mark at most, as its last number. The same number anywhere earlier is a value, and a file with an odd number of bytes has no end mark.
-- A last number that equals `--end-mark` is an end mark, unless a mask fits the file with that number counted. If masks fit only that way, it's a value.
-- If masks fit both with and without that number, the file is undecided: `its last number could be an end mark or a value, since masks fit both ways`. It has no readings in report.csv, and isn't salvaged.
+- A last number that equals `--end-mark` is an end mark, unless a mask fits the file with that number counted. If masks fit only that way, it's a value if `--missing` names it too. Otherwise the file is undecided: `a mask fits only if its end mark is a value`.
+- If masks fit both with and without that number, the file is undecided: `its last number could be an end mark or a value, since masks fit both ways`, even if it's a marker. With either reason, it has no readings in report.csv, and isn't salvaged.
 - A start is the edge between two columns. `--start` takes -360 to 360 and is placed on each mask in turn. If it's nearer to a cell's middle than to any edge, the scan begins with that cell, in either direction. Any other, even one exactly between the two, means the nearest edge.
 - Starts that have only land between them, from pole to pole, are one reading, and the first that's tried is reported.
 - A mask with no neighboring ocean cells scores 0 however it's read, so any file that fits it is undecided.

@@ -37,10 +37,13 @@ A file with no end mark could end in that number too, as its last temperature or
 | A mask fits the file | Its last number |
 |-|-|
 | only without that number, or neither way | is an end mark |
-| only with it | is a value, as it is without `--end-mark` |
-| both ways | could be either, so the file is undecided |
+| only with it, and `--missing` names it too | is a marker, as it is without `--end-mark` |
+| only with it, and `--missing` doesn't | could be the end mark of a file that has lost a value, so the file is undecided |
+| both ways | could be either, even if it's a marker, so the file is undecided |
 
-Masks fit both ways only if their ocean counts differ by one. If you know that such a file has an end mark, run it again without the larger mask, and if you know that it has none, without `--end-mark`. **If a file's true mask isn't among yours, or it has lost a value, the masks can decide wrongly.**
+If you know that a file has no end mark, you can run it without `--end-mark`. Masks fit both ways only if their ocean counts differ by one, so if you know that such a file has an end mark, run it again without the larger mask.
+
+**A file that has lost a value can still be misread if its end mark is also a marker.** The masks can also decide wrongly if a file's true mask isn't among yours.
 
 ## The score and the margin
 A score is the root mean square of the temperature steps between ocean cells that share an edge, in degrees, to six places. Lower is smoother. The mean step between two rows is taken off their north-south steps first, since the cooling toward the poles would drown the signs of a wrong reading. Every step to or from a marker is left out, of that mean too.
@@ -100,8 +103,8 @@ These hold for any masks, options and file contents, within the limits that are 
 - Every file in the masks folder is loaded, unless its name starts with a dot. A map is accepted exactly when it's a rectangle of `#` and `.`, and its ocean is where the dots are.
 - Copies of a mask are tried as one, under the first of their names. A mask that differs in any cell, or in its shape, is kept.
 - A run that finishes has gone through all your files. Each is examined from its own bytes, with those masks and your options.
-- A last number that equals your `--end-mark` is taken just as the table under Inputs says, so a file that masks fit both ways never gets a grid. No other number is ever left out of a file's values.
-- A mask is considered only when its ocean cell count equals the file's value count. Unless masks fit both ways, every mask that fits is read in every order that you allow.
+- A last number that equals your `--end-mark` is taken just as the table under Inputs says, so a file that masks fit both ways never gets a grid. Unless it's one of your markers, it never lands in a grid or a partial grid. No other number is ever left out of a file's values.
+- A mask is considered only when its ocean cell count equals the file's value count. Unless that table leaves the file undecided, every mask that fits is read in every order that you allow.
 - Each `--start` allows just the cell or the edge that's described above, on a mask of any width.
 - In a restored grid, every stored value is unchanged and in exactly one ocean cell. Every ocean cell has a value, and no land cell does.
 - Scanning that grid in the winning order gives the file's values again, and no other grid on that mask does. The winning score is that grid's.
@@ -111,7 +114,7 @@ These hold for any masks, options and file contents, within the limits that are 
 - No grid or partial grid comes from a best reading in which two measured neighbors differ by more than your `--max-step`.
 - A file is undecided only for one of these reasons:
   - It can't be read, or has an odd number of bytes.
-  - No mask fits, or masks fit both with and without what may be its end mark.
+  - No mask fits, or masks fit both with and without what may be its end mark, or only with one that isn't a marker.
   - Its best score is above your limit, its best two readings are within the margin, or the best has no steps left.
   - Its best reading has a step above your limit. The pair that's given differs most, and has the lowest value of any that tie.
   - The old reader differs, or its grid can't be saved.
@@ -131,7 +134,7 @@ With `--salvage`:
 
 **The limits of the proofs:**
 - **The smoothest reading may not be the true one.** A grid or a partial grid is only compared with readings from the masks and starts that you gave.
-- **An end mark can still end up in a grid.** If an end-marked file has lost one value, a mask fits it with the mark counted. It can then be restored with no warning, and with every value after the loss in the wrong cell. In the same way, a real last value can be dropped as an end mark if the file's true mask isn't among yours.
+- **An end mark that's also a marker can still end up in a grid.** If a file with such a mark has lost one value, a mask fits it with the mark counted. It can then be restored with no warning, and with every value after the loss in the wrong cell. In the same way, a real last value can be dropped as an end mark if the file's true mask isn't among yours.
 - **The score's formula is only tested,** and so is whether a reading has any steps left. What's proved is that the right grids are scored, and that their scores are rightly compared.
 - **The text in the output files is only tested.** What's proved is that the right grid and outcome are handed over to be written.
 - **A run can still crash, or run out of memory.** One input that's too big for memory ends it with exit code 102 and no report, even if no mask fits that file.

@@ -726,6 +726,7 @@ test "two runs never mix their salvage in one folder" with scenarios {
 const backward = "V0^0X0M0@0F0Q0R0I0B0<0>0F0M0T0P0H06060>0I0S0:030"
 const backward_restored = "restored: 1971.txt (northward, westward from 0E) leads by 0.007790\n"
 const end_marked = "{islands} --margin 0.002 --end-mark 32382"
+const mark_needed = "a mask fits only if its end mark is a value"
 
 test "files with and without an end mark are read in one run" with scenarios {
   with_islands(() => {
@@ -795,10 +796,11 @@ test "a file has one end mark at most, which its reason doesn't count" with scen
   })
 }
 
-test "a last temperature that equals the end mark is kept" with scenarios {
+test "a last temperature that equals the end mark is only kept without the option" with scenarios {
   with_islands(() => {
-    expect run_command("{islands} --margin 0.002 --end-mark 12374 feb")
-      == CommandResult { stdout: feb_clear }
+    expect run_command("--masks masks --out o --start 0 --margin 0.002 --end-mark 12374 feb")
+      == CommandResult { exit_code: 1, stdout: "feb: undecided: {mark_needed}\n" }
+    expect run_command("{islands} --margin 0.002 feb") == CommandResult { stdout: feb_clear }
     expect read_file("out/grids/feb.csv") is some(grid) and grid.ends_with(",123.74,NaN,NaN\n")
   })
 }
@@ -825,6 +827,10 @@ test "a file that masks fit with and without its last number is undecided" with 
     expect results_of("mar") == []
     expect read_file("out/undecided.csv") == "file,reason\nmar,\"{reason}\"\n"
     expect row_of("mar", "out/report.csv") == ["undecided"] + List<Text>.filled(11, "")
+
+    // That's so even if the number is a marker.
+    expect run_command("{end_marked.replace("--out out", "--out o")} --missing 32382 mar")
+      == CommandResult { exit_code: 1, stdout: "mar: undecided: {reason}\n" }
   })
 }
 
@@ -910,8 +916,6 @@ test "only --start and --missing may be repeated, even with the same value" with
     expect run_command("{all} --start 0 --missing 1 feb") == CommandResult { stdout: feb_clear }
   })
 }
-
-const mark_needed = "a mask fits only if its end mark is a value"
 
 test "a file that has lost a value doesn't get its end mark as a temperature" with scenarios {
   with_islands(() => {

@@ -31,9 +31,13 @@ pub type Outcome =
   | no_mask_fits(value_count: Int)
   | odd_size
   | unclear_end
+  | fits_only_with_end_mark
   | old_reader_differs(BestTwo)
   | unreadable(reason: Text)
   | unsaved(BestTwo)
+
+// What a file's last number is taken for.
+type LastNumber = value | end_mark | either | end_mark_in_cell
 
 pub fn Search.examine(self, contents: [u8]) -> Outcome {
   spec stored = @values_in(contents)
@@ -141,6 +145,11 @@ pub fn Search.examine(self, contents: [u8]) -> Outcome {
   claim (result is :odd_size) == (contents.size % 2 == 1)
   claim (result is :unclear_end)
     == (@ends_in_mark(contents) and @fits(contents.size / 2) and @fits(contents.size / 2 - 1))
+  claim (result is :fits_only_with_end_mark)
+    == (@ends_in_mark(contents)
+      and not @ends_in_marker(contents)
+      and @fits(contents.size / 2)
+      and not @fits(contents.size / 2 - 1))
   claim match result {
     :restored(two, _) | :old_reader_differs(two) | :too_few_steps(two) =>
       @has_best(two, stored) and two.runner_up.score - two.best.score > @margin
@@ -154,7 +163,7 @@ pub fn Search.examine(self, contents: [u8]) -> Outcome {
       @has_best(two, stored) and two.runner_up.score - two.best.score <= @margin
     :no_mask_fits(count) => count == stored.size
       and every mask in @known { ocean_in(mask.is_ocean) != count }
-    :odd_size | :unclear_end => true
+    :odd_size | :unclear_end | :fits_only_with_end_mark => true
     :unreadable(_) | :unsaved(_) => false
   }
 
@@ -177,8 +186,13 @@ pub fn Search.examine(self, contents: [u8]) -> Outcome {
   }
 
   numbers = stored_numbers(contents) else return :odd_size
-  value_count = @value_count(numbers) else return :unclear_end
-  values = numbers[..value_count]
+  values = match @last_number(numbers) {
+    :value => numbers[..]
+    :end_mark => numbers[..numbers.size - 1]
+    :either => return :unclear_end
+    :end_mark_in_cell => return :fits_only_with_end_mark
+  }
+
   match readings.choose(@known, @starts, values, @missing, @margin) {
     :no_mask_fits => :no_mask_fits(values.size)
     :clear(two) | :too_close(two, _) if @is_over_limit(two.best.score) => :too_rough(two)
@@ -226,13 +240,14 @@ fn Search.grid_of(self, reading: Reading, stored: [i16]) -> Grid {
   Grid.restore(@known[reading.mask], reading.order, stored)
 }
 
-// Returns how many of a file's numbers are values, or none if there's no telling. A file with no
-// end mark can end in the same number, so only the masks show which it is.
-fn Search.value_count(self, numbers: [i16]) -> Size? {
-  ends_in_mark = @end_mark is some(mark) and numbers.last() == mark
-  if not ends_in_mark { return numbers.size }
-  if not @has_mask_for(numbers.size) { return numbers.size - 1 }
-  if @has_mask_for(numbers.size - 1) { none } else { numbers.size }
+// A file with no end mark can end in the same number, so it's never dropped if a mask fits with it.
+// But a file that has lost a value fits that way too, so it's only kept if it's a marker.
+fn Search.last_number(self, numbers: [i16]) -> LastNumber {
+  mark = @end_mark else return :value
+  if numbers.last() != mark { return :value }
+  if not @has_mask_for(numbers.size) { return :end_mark }
+  if @has_mask_for(numbers.size - 1) { return :either }
+  if @missing.has(mark) { :value } else { :end_mark_in_cell }
 }
 
 fn Search.has_mask_for(self, value_count: Int) -> Bool {

@@ -132,7 +132,7 @@ test "a file with an end mark gets what a trimmed copy gets, unless a mask fits 
   untrimmed = plain.examine(contents)
   expect Search { ..plain, end_mark }.examine(contents) == match (trimmed, untrimmed) {
     (_, :no_mask_fits(_)) => trimmed
-    (:no_mask_fits(_), _) => untrimmed
+    (:no_mask_fits(_), _) => if end_mark == 3 { untrimmed } else { :fits_only_with_end_mark }
     else => :unclear_end
   }
 }
