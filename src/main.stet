@@ -185,6 +185,10 @@ fn restore_file(file: cli.File, search: Search, out: Path) -> Outcome {
     last io.read(path, _) returned bytes and path == file.path() and contents == bytes
   }
 
+  // However big the file is, no more of it is read whole than some mask could use.
+  claim before io.read(_, max_bytes) { search.could_use(max_bytes) }
+  claim before Search.examine(_, contents) { search.could_use(contents.size) }
+
   claim if succeeds {
     match result {
       :unreadable(_) => io.read failed _

@@ -272,6 +272,11 @@ spec fn Search.ends_in_marker(self, contents: [u8]) -> Bool {
   numbers_in(contents).last() is some(last) and @missing.has(last)
 }
 
+// Some mask has a cell for each number in this many bytes, apart from an end mark.
+pub spec fn Search.could_use(self, byte_count: Int) -> Bool {
+  byte_count <= 2 or any mask in @known { byte_count <= 2 * (ocean_in(mask.is_ocean) + 1) }
+}
+
 spec fn Search.fits(self, count: Int) -> Bool {
   any mask in @known { ocean_in(mask.is_ocean) == count }
 }
