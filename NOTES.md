@@ -1,7 +1,7 @@
 # Notes
 
 ## Open questions
-None.
+- **What should become of an input that may never end?** Rule 18 and giving a big file a small one's reason clash there, since its size is only known at its end. A pipe is counted to its end, so one that never ends holds up the run, as one whose writer stalls does. A character device, such as /dev/zero or a tape drive, is listed as unreadable once it's too big for every mask: `it's too large`, with exit code 2.
 
 ## Rules that always hold
 1. A mask is considered only when its ocean cell count equals the file's value count.
@@ -21,6 +21,7 @@ None.
 15. A file that doesn't end in the `--end-mark` number gets exactly what it gets without that option.
 16. No grid or partial grid comes from a best reading in which two measured neighbors differ by more than my `--max-step`.
 17. A file's last number never lands in a grid if it equals my `--end-mark` and isn't one of my markers.
+18. A file that's too big for every mask never keeps the other files from being read and reported.
 
 ## Other rules
 - A gap of exactly the margin counts as within it, so a tie is undecided even with a margin of 0. The gap is between the scores as they're reported.

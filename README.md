@@ -28,7 +28,7 @@ The exit code is 0 if every file was restored, and 1 if some are undecided, even
 
 ## Inputs
 - **A mask** is a text map of the whole globe, with `#` for land and `.` for ocean. Its first line is the northernmost row, and its left edge is at 0°. Masks of the same width and height, with land in the same cells, are one mask, reported under the name that comes first by bytes.
-- **A data file** is a list of little-endian, signed 16-bit numbers, in hundredths of a degree.
+- **A data file** is a list of little-endian, signed 16-bit numbers, in hundredths of a degree. One that's too big for every mask is never held in memory, and gets the reason that a small one would. A pipe is read to its end to be counted, but a device such as /dev/zero, which may have none, is listed as too large to read.
 - **A marker** is a value that means "not measured". Name each as it's stored, from -32768 to 32767, as in `--missing -999 --missing -32768`. Without that, nothing is a marker. It counts as a value when masks are fitted, and lands unchanged in its cell, so -999 is written as -9.99.
 - **An end mark** is one extra number after a file's last value. Name it as it's stored, from -32768 to 32767, as in `--end-mark 32767`. Files with and without one can be mixed in a run. It isn't one of the file's values, so it's not counted, scored or written. The same number earlier in a file is a value, and can be a marker.
 
@@ -103,6 +103,7 @@ These hold for any masks, options and file contents, within the limits that are 
 - Every file in the masks folder is loaded, unless its name starts with a dot. A map is accepted exactly when it's a rectangle of `#` and `.`, and its ocean is where the dots are.
 - Copies of a mask are tried as one, under the first of their names. A mask that differs in any cell, or in its shape, is kept.
 - A run that finishes has gone through all your files. Each is examined from its own bytes, with those masks and your options.
+- No file is examined whole unless it's small enough for your largest mask, with an end mark. A bigger one gets the reason that its bytes would have got, if it doesn't change while it's read.
 - A last number that equals your `--end-mark` is taken just as the table under Inputs says, so a file that masks fit both ways never gets a grid. Unless it's one of your markers, it never lands in a grid or a partial grid. No other number is ever left out of a file's values.
 - A mask is considered only when its ocean cell count equals the file's value count. Unless that table leaves the file undecided, every mask that fits is read in every order that you allow.
 - Each `--start` allows just the cell or the edge that's described above, on a mask of any width.
@@ -113,13 +114,13 @@ These hold for any masks, options and file contents, within the limits that are 
 - No restored grid scores above your `--max-score`, or has no steps left to score.
 - No grid or partial grid comes from a best reading in which two measured neighbors differ by more than your `--max-step`.
 - A file is undecided only for one of these reasons:
-  - It can't be read, or has an odd number of bytes.
+  - It can't be read, is a device that's too big for every mask, or has an odd number of bytes.
   - No mask fits, or masks fit both with and without what may be its end mark, or only with one that isn't a marker.
   - Its best score is above your limit, its best two readings are within the margin, or the best has no steps left.
   - Its best reading has a step above your limit. The pair that's given differs most, and has the lowest value of any that tie.
   - The old reader differs, or its grid can't be saved.
 - A file is reported as restored only once its grid is saved, and a grid is only ever saved for a file that passed every check.
-- A file that can't be read, or whose grid or partial grid can't be saved, doesn't end the run, unless the file is too big for memory, or a failed save leaves a grid that can't be removed.
+- A file that can't be read, or whose grid or partial grid can't be saved, doesn't end the run, unless a failed save leaves a grid that can't be removed.
 - A run that finishes saves the report, and only once it has been given every file's own outcome.
 - A run that finishes exits with 0 exactly when every file was restored, and with 2 exactly when one couldn't be read, its grid couldn't be saved, or the old reader differed.
 
@@ -137,7 +138,7 @@ With `--salvage`:
 - **An end mark that's also a marker can still end up in a grid.** If a file with such a mark has lost one value, a mask fits it with the mark counted. It can then be restored with no warning, and with every value after the loss in the wrong cell. In the same way, a real last value can be dropped as an end mark if the file's true mask isn't among yours.
 - **The score's formula is only tested,** and so is whether a reading has any steps left. What's proved is that the right grids are scored, and that their scores are rightly compared.
 - **The text in the output files is only tested.** What's proved is that the right grid and outcome are handed over to be written.
-- **A run can still crash, or run out of memory.** One input that's too big for memory ends it with exit code 102 and no report, even if no mask fits that file.
+- **A run can still crash, or run out of memory.** Masks that are too big for memory end it with exit code 102 and no report. That a huge data file takes little memory and time is only tested, and a pipe that never ends holds up the run.
 
 **Checked on every run:** the old reader has to unpack the same grid, with land in the same cells, or the grid is withheld. It's proved that this check is made on the very grid that's saved, with the winning mask and order and the file's values. A partial grid is checked in the same way, before its doubtful cells are emptied. Since the old reader is told the mask and order, its agreeing doesn't show that they're the true ones. The C code runs in a sandbox, and nothing is proved about it.
 
@@ -155,4 +156,4 @@ With `--salvage`:
 - That a file gets the same grid with `--salvage` as without, and that the count is right for one that agrees on too little.
 - That a kill, a power cut or a failing disk never leaves a wrong grid, a partial grid without its list, or a report without its grids, and that two runs never mix in one folder.
 
-test/archive.py and test/salvage.py, which need Python, run the built program at real size, and check its grids, its scores and its reports.
+test/archive.py and test/salvage.py, which need Python, run the built program at real size, and check its grids, its scores and its reports. test/huge.py runs it on sparse files of up to 400 GiB, and on pipes.

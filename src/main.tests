@@ -938,3 +938,35 @@ test "a last number that's both the end mark and a marker is what the masks need
     }
   })
 }
+
+test "a file that's too big for every mask is listed, and doesn't stop the others" with scenarios {
+  with_islands(() => {
+    write_file("big", "0".repeat(200_000))
+    write_file("ended", "0".repeat(200_000) + "~~")
+    write_file("odd", "0".repeat(199_999) + "~~")
+    expect run_command("{end_marked} big ended odd feb") == CommandResult {
+      exit_code: 1,
+      stdout: "big: undecided: no mask has exactly 100,000 ocean cells\n"
+        + "ended: undecided: no mask has exactly 100,000 ocean cells\n"
+        + "odd: undecided: the file ends in the middle of a value\n{feb_clear}",
+    }
+  })
+}
+
+test "whichever call to the disk fails, a big file's trouble is only its own" with scenarios {
+  with_islands(() => {
+    write_file("big", "0".repeat(100))
+    var unread = 0
+    fail_each_disk_call("--masks masks --start 0 big feb", more: 0, (out, ran) => {
+      if ran.stdout.starts_with("big: undecided: big: ") {
+        unread += 1
+        expect ran.exit_code == 2 and ran.stdout.ends_with(feb_clear)
+        expect read_file("{out}/report.csv") is not none
+      } else if ran.stdout != "" {
+        expect ran.stdout.starts_with("big: undecided: no mask has exactly 50 ocean cells\n")
+      }
+    })
+
+    expect unread > 0
+  })
+}

@@ -217,6 +217,31 @@ pub fn Search.examine(self, contents: [u8]) -> Outcome {
   }
 }
 
+// No mask fits a file that has more bytes than this, with or without an end mark.
+pub fn Search.max_bytes(self) -> Int {
+  claim result >= 2 and @could_use(result)
+  claim every mask in @known { 2 * (ocean_in(mask.is_ocean) + 1) <= result }
+
+  2 * ((@known.map(mask => mask.ocean_count()).max() else 0) + 1)
+}
+
+// Returns what `examine` would for a file that's too big for every mask. `end` is its last two
+// bytes.
+pub fn Search.dismiss(self, size: Size, end: [u8]) -> Outcome {
+  proved require end.size == 2 and size > 2
+  proved require every mask in @known { 2 * (ocean_in(mask.is_ocean) + 1) < size }
+  claim if size % 2 == 1 { result is :odd_size } else { result is :no_mask_fits(_) }
+  claim every contents: List<u8> {
+    if contents.size == size and contents[size - 2..] == end and result is :no_mask_fits(count) {
+      count == @values_in(contents).size and not @fits(count)
+    }
+  }
+
+  if size % 2 == 1 { return :odd_size }
+  has_end_mark = @end_mark == i16.wrap(end.load_le16(0))
+  :no_mask_fits(size / 2 - Int(has_end_mark))
+}
+
 pub spec fn Search.has_best(self, two: BestTwo, stored: [i16]) -> Bool {
   two.are_best(@known, @starts, stored, @missing)
 }

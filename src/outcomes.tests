@@ -137,6 +137,15 @@ test "a file with an end mark gets what a trimmed copy gets, unless a mask fits 
   }
 }
 
+test "a file that's too big for every mask gets the reason that it would if it were read" (
+  width: Side,
+  height: Side,
+) {
+  marked = Search { ..any_search(width, height), end_mark: sim.one_of([none, some(i16(1)), 256]) }
+  contents = List.filled_by(marked.max_bytes() + each(1..=4), _ => u8(Sim.below(2)))
+  expect marked.dismiss(contents.size, contents.last_items(2)) == marked.examine(contents)
+}
+
 test "a grid is withheld if the old reader's differs in even one cell" {
   mask = continents("early", 0)
   layout = grids.old_layout(mask, Order {})

@@ -40,3 +40,26 @@ assert ran.returncode == 1, ran
 assert rows("out/undecided.csv") == [[name, reason] for name, (*_, reason) in huge.items()]
 assert [row[0] for row in rows("out/report.csv")] == ["before", *huge, "after"]
 assert sorted(os.listdir("out/grids")) == ["after.csv", "before.csv"]
+
+# A pipe has no size until it ends, and /dev/zero never does. One pipe brings its last byte late.
+pipes = {
+    "cat before": None,
+    "cat before; printf '~~'": None,
+    "cat before; printf '~~~'": "the file ends in the middle of a value",
+    "cat before; printf '~~~~'": f"no mask has exactly {len(reel) // 2 + 1:,} ocean cells",
+    "head -c 65535 /dev/zero; printf '~~'": "the file ends in the middle of a value",
+    "head -c 65534 /dev/zero; printf '~'; sleep 1; printf '~'": "no mask has exactly 32,767 ocean cells",
+    f"head -c {5 * GIB} /dev/zero": "no mask has exactly 2,684,354,560 ocean cells",
+}
+writers = [subprocess.Popen(command, shell=True, stdout=subprocess.PIPE) for command in pipes]
+ends = [writer.stdout.fileno() for writer in writers]
+files = ["/dev/zero", *(f"/dev/fd/{end}" for end in ends)]
+ran = subprocess.run([os.environ["PROGRAM"], *options, "--out", "piped", *files], pass_fds=ends)
+
+assert ran.returncode == 2, ran
+reasons = dict(rows("piped/undecided.csv"))
+assert reasons["zero"] == "/dev/zero: it's too large", reasons
+for end, reason in zip(ends, pipes.values()):
+    assert reasons.get(str(end)) == reason, reasons
+    if reason is None:
+        assert Path(f"piped/grids/{end}.csv").read_text() == Path("out/grids/before.csv").read_text()
