@@ -104,8 +104,9 @@ assert list(csv.reader(lines("undecided.csv", "again")))[1:] == [
 ]
 assert sorted(os.listdir("again/grids")) == [f"{name}.csv" for name in marked]
 
-# In a third, some files close with an end mark, and one has none but ends in the same number.
+# In a third, some files close with an end mark, and one has none but ends in a marker of that number.
 end_mark = Path("in/e").read_bytes()[-2:]
+assert int.from_bytes(end_mark, "little", signed=True) in markers
 for name in "a", "d", "e":
     Path("in", f"{name} ended").write_bytes(Path("in", name).read_bytes() + end_mark)
 
@@ -124,4 +125,27 @@ for name, grid in restored.items():
 # 1994 has one more ocean cell than 1971, so it has room for this file's end mark.
 assert list(csv.reader(lines("undecided.csv", "ended")))[1:] == [
     ["a ended", "its last number could be an end mark or a value, since masks fit both ways"],
+]
+
+# In a fourth, one file has a flipped bit, and one has lost a value but not its end mark. The start
+# is only near the middle of the first cell.
+fine = world.pack(grids["e"], *layouts["e"][1:])
+middle = len(fine) // 4 * 2
+flipped = bytearray(fine)
+flipped[middle + 1] ^= 8
+faulty = {"flipped": flipped, "lost": fine[:middle] + fine[middle + 2:] + b"~~"}
+for name, contents in {"fine": fine, **faulty}.items():
+    Path("in", name).write_bytes(contents)
+
+files = [f"in/{name}" for name in ["fine", *faulty]]
+options = ["--masks", "masks", "--margin", "0.001", "--out", "faulty", "--start", "73.4",
+           "--max-step", "1", "--end-mark", "32382"]
+assert subprocess.run([os.environ["PROGRAM"], *options, *files]).returncode == 1
+
+assert os.listdir("faulty/grids") == ["fine.csv"]
+assert lines("grids/fine.csv", "faulty") == grid_lines(grids["e"])
+low, high = world.steepest_step(world.unpack(flipped, masks["2008"], *layouts["e"][1:]))
+assert list(csv.reader(lines("undecided.csv", "faulty")))[1:] == [
+    ["flipped", f"the best reading has {low / 100:.2f} beside {high / 100:.2f}"],
+    ["lost", "a mask fits only if its end mark is a value"],
 ]

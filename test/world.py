@@ -97,3 +97,10 @@ def score(grid):
         mean = sum(down) / len(down) if down else 0
         steps += [step - mean for step in down]
     return math.sqrt(math.fsum(step * step for step in steps) / len(steps)) / 100 if steps else 0
+
+
+def steepest_step(grid):
+    """Returns the two neighbors that differ most, the lower first, and the lowest of any that tie."""
+    sides = [*((row, row[1:] + row[:1]) for row in grid), *zip(grid, grid[1:])]
+    pairs = (sorted(pair) for first, second in sides for pair in zip(first, second) if None not in pair)
+    return min(pairs, key=lambda pair: (pair[0] - pair[1], pair[0]))
