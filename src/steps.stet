@@ -26,11 +26,13 @@ pub fn steepest(grid: Grid, missing: [i16]) -> Step? {
     for column in 0..grid.width {
       invariant is_steepest_before(found, Place { row, column }, grid, missing)
 
+      // A cell's steps to the east and south are also those neighbors' steps back to it.
       spec place = Place { row, column }
       prove step_between(place, place.east(grid.width), grid, missing)
         == step_between(place.east(grid.width), place, grid, missing)
       prove step_between(place, place.south(), grid, missing)
         == step_between(place.south(), place, grid, missing)
+
       here = measured(grid, row, column, missing) else continue
       east = if column + 1 < grid.width { column + 1 } else { 0 }
       if east != column {
@@ -41,6 +43,7 @@ pub fn steepest(grid: Grid, missing: [i16]) -> Step? {
     }
   }
 
+  // So the loop has met every step, from one of its ends.
   prove every a: Place {
     every b: Place {
       if step_between(a, b, grid, missing) is some(other) {
