@@ -43,6 +43,15 @@ claim before Search.examine(search, _) {
   }
 }
 
+// It's only ever dismissed as too big for those same masks, with that end mark.
+claim before Search.dismiss(search, _, _) {
+  any cli.read<Options>(_, _, _, _, _) returned options {
+    search.end_mark == options.end_mark and any load_masks(folder) returned known {
+      folder == options.masks.path() and search.known == masks.without_copies(known)
+    }
+  }
+}
+
 // No mask is ever its own rival.
 claim before Search.examine(search, _) { masks.are_all_different(search.known) }
 
