@@ -24,7 +24,7 @@ The `--out` folder has to be new or empty. It gets:
 | partial/, doubtful/, rivals.csv | Only with `--salvage`, which is described below |
 | report.csv | Every file, with its best two readings, their scores, and whether the old reader agreed. It's written last, so a run that left none didn't finish |
 
-The exit code is 0 if every file was restored, and 1 if some are undecided, even if they're salvaged. It's 2 for a wrong option or mask, a file that can't be read or written, or a grid that differs from the old reader's. It's 101 if the old reader crashes, or standard output can't be written.
+The exit code is 0 if every file was restored, and 1 if some are undecided, even if they're salvaged. It's 2 for a wrong option or mask, a file that can't be read or written, or a grid that differs from the old reader's. It's 101 if the old reader crashes, or if every file was restored but standard output can't be written.
 
 ## Inputs
 - **A mask** is a text map of the whole globe, with `#` for land and `.` for ocean. Its first line is the northernmost row, and its left edge is at 0°. Masks of the same width and height, with land in the same cells, are one mask, reported under the name that comes first by bytes.
@@ -60,7 +60,7 @@ The smoothest reading is a best guess. With coarse or noisy grids, or masks that
 ## Damaged values
 **One damaged value can decide a file's reading,** since the reading that hides it best can beat the true one. In a noisy file, the score hardly shows it.
 
-`--max-step DEGREES` looks in the best reading for the two measured cells that share an edge, across 0° too, and differ most, with no mean taken off. If they differ by more than that, the file is undecided and isn't salvaged, and its reason gives the pair: `the best reading has 123.42 beside 143.87`. Only `--max-score`'s reason comes before it. Choose a limit just above what files you trust need.
+`--max-step DEGREES` looks in the best reading for the two measured cells that share an edge, across 0° too, and differ most, with no mean taken off. If they differ by more than that, the file is undecided and isn't salvaged, and its reason gives the pair: `the best reading has 123.42 beside 143.87`. Only `--max-score`'s reason comes before it. To choose a limit, run files you trust with `--max-step 0`, which shows each one's steepest step.
 
 **This limit misses small errors, and cells with no measured neighbor.** A wrong reading can still pass if it puts the bad value in such a cell, or among values like it.
 
