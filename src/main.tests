@@ -1,86 +1,36 @@
 // These tests run the real main on a simulated machine.
-import glue
 import server/scenarios {
   CommandResult, check_concurrent, read_file, read_file_bytes, run_command, write_file,
 }
-import ./old_reader { Layout, OldReader }
+import ./runs/archives/months
+import ./runs/archives/sea
+import ./runs/commands {
+  FaultyReader, coastline, command_line, has_folder, refusal, results_of, row_of,
+}
+import ./old_reader { OldReader }
 import ./worlds { file_of }
 
-// The file "sea" is this grid, scanned northward, with each row going west from 180°.
-const sea_grid =
-  "1.00,2.00,3.00,NaN,NaN,-1.00\n11.00,12.00,13.00,12.50,NaN,9.00\nNaN,22.00,23.00,22.50,NaN,NaN\n"
-
-const sea_values: List<i16> = [2300, 2200, 2250, 1300, 1200, 1100, 900, 1250, 300, 200, 100, -100]
-const sea_readings = "1971,northward,westward,180,0.918559,1971,northward,eastward,240,1.373105"
+pub fn with_files(files: [(Str, [u8])], scene: fn()) {
+  scenarios.run(main, autostart: false, files: files, scene)
+}
 
 const report_header = "file,status,old_reader,mask,rows,direction,start,score,"
   + "runner_up_mask,runner_up_rows,runner_up_direction,runner_up_start,runner_up_score"
 
-const usual = "--masks masks --margin 0 --out out"
-
-fn with_archive(scene: fn()) {
-  sea = file_of(sea_values)
-  flat = List.filled(sea.size, u8(1))
-  scenarios.run(
-    main,
-    autostart: false,
-    files: [
-      ("masks/1971", "...##.\n....#.\n#...##\n"),
-      ("masks/1985", "...\n"),
-      ("masks/.hidden", "not a mask"),
-      ("in/sea", sea),
-      ("in/flat", flat),
-      ("in/cut", sea[..4]),
-    ],
-    scene,
-  )
-}
-
-// Two masks with the same ocean count, and a file that was written with each.
-const early_map = "..##....\n.#......\n....#...\n##....#.\n"
-const late_map = "..##....\n..#.....\n....#...\n#.....##\n"
-const jan = "A0I0_0X0N0F0G0S0]0d0[0R0J0K0O0Y0b0a0U0O0[0e0k0e0Q0"
-const feb = `e0\0U0d0m0b0W0P0J0M0U0a0]0L0F0I0S0[0d0I0B0E0O0W0a0`
-const jan_restored = "jan: restored: 1971 (southward, eastward from 0E) leads by 0.017933\n"
-const feb_restored = "feb: restored: 1985 (northward, westward from 180E) leads by 0.007279\n"
-const junk = "p0f0p0H0V0T0o0p0b040m0O0c0e0F0^0v0_0;0h0q0=0D0r0b0"
-const junk_undecided = "junk: undecided: the best score, 0.245993, is over the limit\n"
-const monthly = "--masks m --margin 0.002 --out o"
-
-fn with_months(scene: fn()) {
-  scenarios.run(
-    main,
-    autostart: false,
-    files: [("m/1971", early_map), ("m/1985", late_map), ("jan", jan), ("feb", feb)],
-    scene,
-  )
-}
-
-// Returns the cells of this file's row in a report, after its name.
-fn row_of(name: Str, report: Str = "o/report.csv") -> List<Text> {
-  text = read_file(report) else panic("the run left no report")
-  row = text.lines().first_where(line => line.starts_with("{name},")) else panic("it has no row")
-  row.split(',').map(cell => Text(cell))[1..]
-}
-
-fn refusal(message: Str) -> CommandResult {
-  CommandResult { exit_code: 2, stderr: "coastline: {message}\n" }
-}
-
 test "a file is restored, and its mask and order are reported" with scenarios {
-  with_archive(() => {
-    ran = run_command("{usual} in/sea")
+  with_files(sea.files, () => {
+    ran = coastline("{sea.options} sea")
     expect ran.exit_code == 0 and ran.stderr == ""
     expect ran.stdout.starts_with("sea: restored: 1971 (northward, westward from 180E) leads by ")
-    expect read_file("out/grids/sea.csv") == sea_grid
+    expect read_file("out/grids/sea.csv") == sea.grid
     expect read_file("out/undecided.csv") == "file,reason\n"
-    expect read_file("out/report.csv") == "{report_header}\nsea,restored,same,{sea_readings}\n"
+    expect read_file("out/report.csv") == "{report_header}\nsea,restored,same,{sea.readings}\n"
   })
 }
 
 test "undecided files are listed and get no grid, and the rest are restored" with scenarios {
-  with_archive(() => {
-    expect run_command("{usual} --start -180 in/flat in/cut in/sea").exit_code == 1
+  with_files(sea.files, () => {
+    expect coastline("{sea.options} --start -180 flat cut sea").exit_code == 1
     expect read_file("out/undecided.csv") == """
       file,reason
       flat,"1971 (southward, eastward from 180E) is only 0.000000 ahead of 1971 (northward, eastward from 180E)"
@@ -88,87 +38,91 @@ test "undecided files are listed and get no grid, and the rest are restored" wit
 
       """
     expect read_file("out/grids/flat.csv") is none and read_file("out/grids/cut.csv") is none
-    expect read_file("out/grids/sea.csv") == sea_grid
+    expect read_file("out/grids/sea.csv") == sea.grid
   })
 }
 
 test "a wide margin leaves a file undecided" with scenarios {
-  with_archive(() => {
-    expect run_command("--masks masks --margin 5 --out out in/sea").exit_code == 1
+  with_files(sea.files, () => {
+    expect coastline("--margin 5 sea").exit_code == 1
     expect read_file("out/grids/sea.csv") is none
   })
 }
 
 test "a score over the limit is reported, even if the runner-up is close" with scenarios {
-  with_months(() => {
-    expect run_command("--masks m --margin 1 --out o --max-score 0.060919 jan feb")
-      == CommandResult {
-        exit_code: 1,
-        stdout: """
-          jan: undecided: 1971 (southward, eastward from 0E) is only 0.017933 ahead of 1971 (southward, westward from 315E)
-          feb: undecided: the best score, 0.060920, is over the limit
+  with_files(months.files, () => {
+    expect coastline("--margin 1 --max-score 0.060919 jan feb") == CommandResult {
+      exit_code: 1,
+      stdout: """
+        jan: undecided: 1971 (southward, eastward from 0E) is only 0.017933 ahead of 1971 (southward, westward from 315E)
+        feb: undecided: the best score, 0.060920, is over the limit
 
-          """,
-      }
+        """,
+    }
   })
 }
 
 test "a file that's too rough gets no grid, and keeps its readings" with scenarios {
-  with_months(() => {
-    write_file("junk", junk)
-    expect run_command("--masks m --margin 0 --out unlimited junk").exit_code == 0
-    expect run_command("--masks m --margin 0 --out o --max-score 0.06092 junk feb")
-      == CommandResult { exit_code: 1, stdout: junk_undecided + feb_restored }
-    expect read_file("o/grids/junk.csv") is none
-    expect read_file("o/undecided.csv")
+  with_files(months.files, () => {
+    write_file("junk", months.junk)
+    expect coastline("--margin 0 junk", out: "unlimited").exit_code == 0
+    expect coastline("--margin 0 --max-score 0.06092 junk feb")
+      == CommandResult { exit_code: 1, stdout: months.junk_too_rough + months.feb_restored }
+    expect read_file("out/grids/junk.csv") is none
+    expect read_file("out/undecided.csv")
       == "file,reason\njunk,\"the best score, 0.245993, is over the limit\"\n"
     expect row_of("junk")[..2] == ["undecided", ""]
-    expect row_of("junk")[2..] == row_of("junk", "unlimited/report.csv")[2..]
+    expect row_of("junk")[2..] == row_of("junk", out: "unlimited")[2..]
   })
 }
 
 test "a marker is left out of the score, and lands unchanged in its cell" with scenarios {
   (marker, written): (i16, Str) =
     each((32_382, "323.82"), (-999, "-9.99"), (0, "0.00"), (-32_768, "-327.68"), (32_767, "327.67"))
-  with_months(() => {
-    write_file("jan", concat([file_of([marker]), jan[2..]]))
-    expect run_command("{monthly} --missing {marker} jan feb")
-      == CommandResult { stdout: jan_restored.replace("0.017933", "0.018959") + feb_restored }
-    expect read_file("o/grids/jan.csv") is some(grid) and grid.starts_with("{written},123.61,NaN,")
+  with_files(months.files, () => {
+    write_file("jan", concat([file_of([marker]), months.jan[2..]]))
+    expect coastline("{months.options} --missing {marker} jan feb") == CommandResult {
+      stdout: months.jan_restored.replace("0.017933", "0.018959") + months.feb_restored,
+    }
+
+    expect read_file("out/grids/jan.csv") is some(grid)
+      and grid.starts_with("{written},123.61,NaN,")
   })
 }
 
 test "several markers are left out, and the limit applies to what remains" with scenarios {
-  with_months(() => {
+  with_files(months.files, () => {
     write_file("feb", `e0\0U0~~m0b0W0P0J0M0éé]0L0F0I0S0[0d0I0B0E0O0W0a0`)
-    write_file("junk", junk)
-    expect run_command("{monthly} --missing -22077 --missing 32382 --max-score 0.058881 feb junk")
+    write_file("junk", months.junk)
+    expect coastline(
+      "{months.options} --missing -22077 --missing 32382 --max-score 0.058881 feb junk"
+    )
       == CommandResult {
         exit_code: 1,
-        stdout: feb_restored.replace("0.007279", "0.008623") + junk_undecided,
+        stdout: months.feb_restored.replace("0.007279", "0.008623") + months.junk_too_rough,
       }
   })
 }
 
 test "a reading that leads only because it has no steps gets no grid" with scenarios {
-  with_months(() => {
+  with_files(months.files, () => {
     write_file("sparse", "~~I0_0~~~~~~~~~~~~~~~~R0~~~~~~~~~~~~~~~~~~~~~~~~~~")
-    write_file("one/1971", early_map)
-    options = "--masks one --start 0 --missing 32382 sparse"
-    expect run_command("--margin 0.002 --out o {options}")
+    write_file("one/1971", months.early_map)
+    options = "--start 0 --missing 32382 sparse"
+    expect coastline("--margin 0.002 {options}", masks: "one")
       == CommandResult { exit_code: 1, stdout: "sparse: undecided: too few measured cells touch\n" }
-    expect read_file("o/grids/sparse.csv") is none
-    expect row_of("sparse", "o/undecided.csv") == ["too few measured cells touch"]
+    expect read_file("out/grids/sparse.csv") is none
+    expect row_of("sparse", report: "undecided.csv") == ["too few measured cells touch"]
     expect row_of("sparse")[..2] == ["undecided", ""] and row_of("sparse")[6] == "0.000000"
 
     // If it doesn't lead by more than the margin, that's the reason.
-    expect run_command("--margin 1 --out wide {options}").stdout.contains(" is only ")
-    expect row_of("sparse") == row_of("sparse", "wide/report.csv")
+    expect coastline("--margin 1 {options}", masks: "one", out: "wide").stdout.contains(" is only ")
+    expect row_of("sparse") == row_of("sparse", out: "wide")
   })
 }
 
 test "a bad value names its option, and nothing is written" with scenarios {
-  with_months(() => {
+  with_files(months.files, () => {
     for (option, value) in [
       ("--max-score", "-1"),
       ("--max-score", "rough"),
@@ -188,26 +142,26 @@ test "a bad value names its option, and nothing is written" with scenarios {
       ("--salvage", "0.0000001"),
       ("--salvage", "90%"),
     ] {
-      ran = run_command("{monthly} {option} {value} jan")
+      ran = coastline("{months.options} {option} {value} jan")
       expect ran.exit_code == 2 and ran.stdout == "" and ran.stderr.lines()[0].contains(option)
-      expect not scenarios.main_host().edit_disk(disk => disk.is_folder("o"))
+      expect not has_folder("out")
     }
   })
 }
 
 test "copies of a mask are one mask, however their lines end" with scenarios {
-  with_months(() => {
-    write_file("m/1972", early_map)
-    write_file("m/1984", late_map.trim_end())
-    expect run_command("{monthly} jan feb")
-      == CommandResult { stdout: jan_restored + feb_restored.replace("1985", "1984") }
+  with_files(months.files, () => {
+    write_file("masks/1972", months.early_map)
+    write_file("masks/1984", months.late_map.trim_end())
+    expect coastline("{months.options} jan feb")
+      == CommandResult { stdout: months.jan_restored + months.feb_restored.replace("1985", "1984") }
   })
 }
 
 // The third has the first's cells in rows of another width, and the fourth has one more of land.
 const some_maps: List<Text> = [
-  early_map,
-  late_map,
+  months.early_map,
+  months.late_map,
   "..##.....#......\n....#...##....#.\n",
   "#.##....\n.#......\n....#...\n##....#.\n",
 ]
@@ -219,99 +173,88 @@ type MapChoice = Int where 0 <= it < some_maps.size
 
 test "a run goes as if each mask's copies under later names weren't there" (maps: [MapChoice; 5])
     with scenarios {
-  with_months(() => {
+  with_files(months.files, () => {
     for at, name in some_names {
       write_file("all/{name}", some_maps[maps[at]])
       if not maps[..at].has(maps[at]) { write_file("firsts/{name}", some_maps[maps[at]]) }
     }
 
-    write_file("short", jan[2..])
-    expect run_command("--masks all --margin 0.002 --out a jan feb short")
-      == run_command("--masks firsts --margin 0.002 --out b jan feb short")
+    write_file("short", months.jan[2..])
+    expect coastline("--margin 0.002 jan feb short", masks: "all", out: "a")
+      == coastline("--margin 0.002 jan feb short", masks: "firsts", out: "b")
     for name in ["report.csv", "grids/jan.csv", "grids/feb.csv", "grids/short.csv"] {
       expect read_file("a/{name}") == read_file("b/{name}")
     }
   })
 }
 
-// Unpacks as the C code does, but gets the first cell of a northward file wrong.
-type FaultyReader {}
-
-FaultyReader is OldReader {
-  forward pack
-
-  fn unpack(self, layout: Layout, values: [i16], filler: i16) -> List<i16> fails glue.LibraryError {
-    var grid = OldReader.unpack(layout, values, filler)
-    if layout.is_northward { grid[0] += 1 }
-    grid
-  }
-}
-
 test "a grid that differs from the old reader's isn't written, and the others are"
     with scenarios, OldReader = FaultyReader {} {
-  with_archive(() => {
-    write_file("in/south", file_of([
+  with_files(sea.files, () => {
+    write_file("south", file_of([
       100, 200, 300, -100, 1100, 1200, 1300, 1250, 900, 2200, 2300, 2250,
     ]))
     reason = "the old reader gives another grid for 1971 (northward, westward from 180E)"
-    ran = run_command("{usual} in/sea in/south in/cut")
+    ran = coastline("{sea.options} sea south cut")
     expect ran.exit_code == 2 and ran.stdout.starts_with("sea: undecided: {reason}\n")
-    expect read_file("out/grids/sea.csv") is none and read_file("out/grids/south.csv") == sea_grid
+    expect read_file("out/grids/sea.csv") is none and read_file("out/grids/south.csv") == sea.grid
     expect read_file("out/undecided.csv")
       == "file,reason\nsea,\"{reason}\"\ncut,no mask has exactly 2 ocean cells\n"
     expect read_file("out/report.csv") is some(report)
-      and report.lines()[1] == "sea,undecided,differs,{sea_readings}"
+      and report.lines()[1] == "sea,undecided,differs,{sea.readings}"
   })
 }
 
 test "a file that can't be read is listed, and doesn't stop the others" with scenarios {
-  with_archive(() => {
-    expect run_command("{usual} in/lost in/sea").exit_code == 2
+  with_files(sea.files, () => {
+    expect coastline("{sea.options} in/lost sea").exit_code == 2
     expect read_file("out/undecided.csv") == "file,reason\nlost,in/lost: no such file or folder\n"
-    expect read_file("out/grids/sea.csv") == sea_grid
+    expect read_file("out/grids/sea.csv") == sea.grid
   })
 }
 
 test "a folder that's given as a file is reported by its name" with scenarios {
-  with_archive(() => {
-    expect run_command("{usual} in/")
+  with_files(sea.files, () => {
+    write_file("in/sea", sea.file)
+    expect coastline("{sea.options} in/")
       == CommandResult { exit_code: 2, stdout: "in: undecided: in/: it's a folder\n" }
   })
 }
 
 test "a run that can't be done properly writes nothing" with scenarios {
-  with_archive(() => {
-    expect run_command("{usual} in/sea other/sea") == refusal("two of the files are named sea")
-    expect run_command("--masks masks --margin 0 --out in in/sea") == refusal("in isn't empty")
-    expect run_command("--masks masks --margin -1 --out out in/sea").exit_code == 2
-    expect run_command("{usual} --start 361 in/sea").exit_code == 2
+  with_files(sea.files, () => {
+    expect coastline("{sea.options} sea other/sea") == refusal("two of the files are named sea")
+    write_file("in/sea", sea.file)
+    expect coastline("{sea.options} in/sea", out: "in") == refusal("in isn't empty")
+    expect coastline("--margin -1 sea").exit_code == 2
+    expect coastline("{sea.options} --start 361 sea").exit_code == 2
     write_file("bare/.hidden", "")
-    expect run_command("--masks bare --margin 0 --out out in/sea")
-      == refusal("the --masks folder has no masks")
+    expect coastline("--margin 0 sea", masks: "bare") == refusal("the --masks folder has no masks")
     write_file("masks/torn", "")
-    expect run_command("{usual} in/sea") == refusal("mask torn: the mask's first line has no cells")
+    expect coastline("{sea.options} sea")
+      == refusal("mask torn: the mask's first line has no cells")
     write_file("masks/torn", "...\n.o.")
-    expect run_command("{usual} in/sea")
+    expect coastline("{sea.options} sea")
       == refusal("mask torn: line 2 has something other than # for land and . for ocean")
     write_file("masks/torn", "...\n..")
-    expect run_command("{usual} in/sea") == refusal("mask torn: line 2 isn't as long as the first")
+    expect coastline("{sea.options} sea") == refusal("mask torn: line 2 isn't as long as the first")
     expect read_file("out/report.csv") is none and read_file("in/report.csv") is none
   })
 }
 
 test "a name that's too long for a grid doesn't stop the other files" with scenarios {
-  with_months(() => {
+  with_files(months.files, () => {
     long = "a".repeat(252)
-    write_file(long, jan)
-    expect run_command("{monthly} {long} feb jan") == CommandResult {
+    write_file(long, months.jan)
+    expect coastline("{months.options} {long} feb jan") == CommandResult {
       exit_code: 2,
-      stdout: "{long}: undecided: its grid can't be saved\n{feb_restored}{jan_restored}",
-      stderr: "coastline: \"o/grids/{long}.csv\": the path or the operation is invalid\n",
+      stdout: "{long}: undecided: its grid can't be saved\n{months.feb_restored}{months.jan_restored}",
+      stderr: "coastline: \"out/grids/{long}.csv\": the path or the operation is invalid\n",
     }
 
-    expect read_file("o/undecided.csv") == "file,reason\n{long},its grid can't be saved\n"
+    expect read_file("out/undecided.csv") == "file,reason\n{long},its grid can't be saved\n"
     expect row_of(long)[..2] == ["undecided", "same"] and row_of(long)[2..] == row_of("jan")[2..]
-    expect read_file("o/grids/feb.csv") is not none
+    expect read_file("out/grids/feb.csv") is not none
   })
 }
 
@@ -321,18 +264,18 @@ fn fail_each_disk_call(arguments: Str, more: Int, check: fn(Str, CommandResult))
   var call = 0
   loop {
     scenarios.main_host().edit_disk(disk => { disk.failing_calls = [call] + List.filled(more, 0) })
-    ran = run_command("--margin 0.002 --out o{call} {arguments}")
+    ran = coastline(arguments, out: "out{call}")
     if scenarios.main_host().edit_disk(disk => disk.failing_calls.size > more) { return }
-    check("o{call}", ran)
+    check("out{call}", ran)
     call += 1
   }
 }
 
 test "whichever call to the disk fails, a grid's trouble is only its own" with scenarios {
-  with_months(() => {
-    expect run_command("{monthly} jan feb").exit_code == 0
+  with_files(months.files, () => {
+    expect coastline("{months.options} jan feb").exit_code == 0
     var unsaved = 0
-    fail_each_disk_call("--masks m jan feb", more: 0, (out, ran) => {
+    fail_each_disk_call("{months.options} jan feb", more: 0, (out, ran) => {
       if read_file("{out}/report.csv") is none {
         // Only the masks, the output folder and the reports are needed by every file.
         expect ran.exit_code == 2 and not ran.stderr.contains("{out}/grids/")
@@ -340,12 +283,12 @@ test "whichever call to the disk fails, a grid's trouble is only its own" with s
       }
 
       for name in ["jan", "feb"] {
-        row = row_of(name, "{out}/report.csv")
+        row = row_of(name, out)
         grid = read_file("{out}/grids/{name}.csv")
-        expect grid == if row[0] == "restored" { read_file("o/grids/{name}.csv") } else { none }
+        expect grid == if row[0] == "restored" { read_file("out/grids/{name}.csv") } else { none }
         if ran.stderr.contains("{out}/grids/{name}.csv") {
           unsaved += 1
-          expect row_of(name, "{out}/undecided.csv") == ["its grid can't be saved"]
+          expect row_of(name, out, "undecided.csv") == ["its grid can't be saved"]
           expect row[..2] == ["undecided", "same"] and ran.exit_code == 2
           expect row[2..] == row_of(name)[2..]
         }
@@ -357,9 +300,9 @@ test "whichever call to the disk fails, a grid's trouble is only its own" with s
 }
 
 test "a grid that can be neither saved nor removed leaves no report to belie" with scenarios {
-  with_months(() => {
+  with_files(months.files, () => {
     var stuck = 0
-    fail_each_disk_call("--masks m jan", more: 1, (out, ran) => {
+    fail_each_disk_call("{months.options} jan", more: 1, (out, ran) => {
       has_grid = read_file("{out}/grids/jan.csv") is not none
       if read_file("{out}/report.csv") is some(report) {
         expect report.contains("\njan,restored,") == has_grid
@@ -374,23 +317,25 @@ test "a grid that can be neither saved nor removed leaves no report to belie" wi
 }
 
 test "on a disk that ignores case, a name that's taken never costs a grid" with scenarios {
-  with_months(() => {
-    write_file("in/JAN", feb)
+  with_files(months.files, () => {
+    write_file("in/JAN", months.feb)
     scenarios.main_host().edit_disk(disk => { disk.ignores_case = true })
-    whole = run_command("{monthly} jan in/JAN")
+    whole = coastline("{months.options} jan in/JAN")
     expect whole.exit_code == 2
-    expect whole.stdout == "{jan_restored}JAN: undecided: its grid can't be saved\n"
-    grid = read_file("o/grids/jan.csv") else panic("jan lost its grid")
-    fail_each_disk_call("--masks m jan in/JAN", more: 0, (out, ran) => {
-      if ran.stdout.starts_with(jan_restored) { expect read_file("{out}/grids/jan.csv") == grid }
+    expect whole.stdout == "{months.jan_restored}JAN: undecided: its grid can't be saved\n"
+    grid = read_file("out/grids/jan.csv") else panic("jan lost its grid")
+    fail_each_disk_call("{months.options} jan in/JAN", more: 0, (out, ran) => {
+      if ran.stdout.starts_with(months.jan_restored) {
+        expect read_file("{out}/grids/jan.csv") == grid
+      }
     })
   })
 }
 
 test "a full disk is reported, and leaves no report" with scenarios {
-  with_archive(() => {
+  with_files(sea.files, () => {
     scenarios.set_disk_fault(:full)
-    expect run_command("{usual} in/sea") == CommandResult {
+    expect coastline("{sea.options} sea") == CommandResult {
       exit_code: 2,
       stdout: "sea: undecided: its grid can't be saved\n",
       stderr: """
@@ -405,15 +350,15 @@ test "a full disk is reported, and leaves no report" with scenarios {
 }
 
 test "whatever fails, my files are kept, and a folder with a report is complete" with scenarios {
-  with_archive(() => {
-    mine = ["in/sea", "in/flat", "masks/1971", "masks/1985"]
+  with_files(sea.files, () => {
+    mine = ["sea", "flat", "masks/1971", "masks/1985"]
     originals = mine.map(path => read_file_bytes(path))
-    expect run_command("--masks masks --margin 0 --out whole in/sea in/flat").exit_code == 1
+    expect coastline("--margin 0 sea flat", out: "whole").exit_code == 1
 
-    ran = simulate(() => run_command("{usual} in/sea in/flat"))
+    ran = simulate(() => coastline("{sea.options} sea flat"))
     expect mine.map(path => read_file_bytes(path)) == originals
     expect read_file("out/grids/flat.csv") is none
-    if read_file("out/grids/sea.csv") is some(grid) { expect grid == sea_grid }
+    if read_file("out/grids/sea.csv") is some(grid) { expect grid == sea.grid }
     if read_file("out/report.csv") is some(report) {
       expect report.contains("\nsea,restored,") == (read_file("out/grids/sea.csv") is not none)
       expect read_file("out/undecided.csv") is some(list) and list.contains("\nflat,")
@@ -429,7 +374,9 @@ test "whatever fails, my files are kept, and a folder with a report is complete"
 }
 
 test "two runs never mix their results in one folder" with scenarios {
-  with_archive(() => check_concurrent("{usual} in/sea", "{usual} in/flat"))
+  with_files(sea.files, () => {
+    check_concurrent(command_line("{sea.options} sea"), command_line("{sea.options} flat"))
+  })
 }
 
 // Two masks that differ by one island, a file that's too close to decide and one that isn't.
@@ -469,13 +416,6 @@ fn with_islands(scene: fn()) {
   )
 }
 
-// Returns the folders that have a result for this file.
-fn results_of(name: Str, out: Str = "out") -> List<Str> {
-  ["grids", "partial", "doubtful"].filter(
-    folder => read_file("{out}/{folder}/{name}.csv") is not none
-  )
-}
-
 test "a salvaged file stays undecided, and gets a partial grid and a list" with scenarios {
   with_islands(() => {
     write_file("mar", close_jan[..46])
@@ -488,7 +428,7 @@ test "a salvaged file stays undecided, and gets a partial grid and a list" with 
     expect read_file("out/doubtful/jan.csv") == jan_list
     expect results_of("jan") == ["partial", "doubtful"]
     expect results_of("feb") == ["grids"] and results_of("mar") == []
-    expect row_of("jan", "out/report.csv")[..2] == ["undecided", "same"]
+    expect row_of("jan")[..2] == ["undecided", "same"]
     expect read_file("out/undecided.csv") is some(list)
       and list.lines()[1] == "jan,\"{near_tie}; salvaged 23 of 24 measured values\""
   })
@@ -503,7 +443,7 @@ test "a third reading counts once the margin reaches it, even above the limit" w
         + "the close readings agree on 23 of 24 measured values\n",
     }
 
-    row = row_of("jan", "out/report.csv")
+    row = row_of("jan")
     expect row[..2] == ["undecided", ""] and results_of("jan") == []
     for at, limit in ["", "--max-score {row[6]} "] {
       expect run_command(
@@ -549,7 +489,7 @@ test "a file that's too rough gets no ending, and one with no steps isn't salvag
       }
 
     expect results_of("noise") == [] and results_of("ice") == []
-    expect row_of("ice", "out/report.csv")[1] == ""
+    expect row_of("ice")[1] == ""
   })
 }
 
@@ -564,7 +504,7 @@ test "a file isn't salvaged if a close mask has another shape" with scenarios {
           + "1971.txt (southward, westward from 0E); not salvaged: the close masks differ in shape\n",
       }
 
-    expect row_of("jan", "out/report.csv")[1] == "" and results_of("jan") == []
+    expect row_of("jan")[1] == "" and results_of("jan") == []
   })
 }
 
@@ -577,7 +517,7 @@ test "a file isn't salvaged if the old reader differs" with scenarios, OldReader
     reason = "{near_tie.replace("southward", "northward")}; not salvaged: the old reader differs"
     expect run_command("{islands} --margin 0.002 --salvage 90 north jan")
       == CommandResult { exit_code: 2, stdout: "north: undecided: {reason}\n{jan_salvaged}" }
-    expect row_of("north", "out/report.csv")[1] == "differs" and results_of("north") == []
+    expect row_of("north")[1] == "differs" and results_of("north") == []
   })
 }
 
@@ -591,7 +531,7 @@ test "a name that's too long for a partial grid doesn't stop the other files" wi
       stderr: "coastline: \"out/doubtful/{long}.csv\": the path or the operation is invalid\n",
     }
 
-    expect row_of(long, "out/report.csv") == row_of("jan", "out/report.csv")
+    expect row_of(long) == row_of("jan")
   })
 }
 
@@ -613,7 +553,7 @@ test "rivals.csv has each close reading of each file that got an ending" with sc
 
     // All of its readings tie, and the first two are still the ones in the report.
     ties = rivals.lines()[4..]
-    row = row_of("flat", "out/report.csv")
+    row = row_of("flat")
     expect ties.size == 12 and Set.of(ties.map(line => Text(line))).size == 12
     expect ties[0] == "flat,{row[2..7].join(",")}" and ties[1] == "flat,{row[7..].join(",")}"
   })
@@ -643,14 +583,14 @@ fn check_salvage(out: Str) {
     expect read_file("{out}/undecided.csv") is some(reasons)
       and reasons.contains("; salvaged ") == (grid is not none)
     expect read_file("{out}/rivals.csv") is some(rivals)
-      and rivals.contains("\njan,") == (row_of("jan", "{out}/report.csv")[1] == "same")
+      and rivals.contains("\njan,") == (row_of("jan", out)[1] == "same")
   }
 }
 
 test "whichever call to the disk fails, a salvage's trouble is only its own" with scenarios {
   with_islands(() => {
     var causes = ""
-    fail_each_disk_call("{salvaging} jan feb", more: 0, (out, ran) => {
+    fail_each_disk_call("--start 0 --margin 0.002 --salvage 90 jan feb", more: 0, (out, ran) => {
       check_salvage(out)
       if ran.stderr.contains("{out}/rivals.csv") {
         expect ran.exit_code == 2 and read_file("{out}/report.csv") is none
@@ -661,7 +601,7 @@ test "whichever call to the disk fails, a salvage's trouble is only its own" wit
         expect ran.exit_code == 2 and results_of("jan", out) == []
         expect ran.stdout
           == "jan: undecided: {near_tie}; not salvaged: its grid can't be saved\n{feb_clear}"
-        expect row_of("jan", "{out}/report.csv")[..2] == ["undecided", "same"]
+        expect row_of("jan", out)[..2] == ["undecided", "same"]
       }
     })
 
@@ -674,7 +614,7 @@ test "whichever call to the disk fails, a salvage's trouble is only its own" wit
 test "if the cleanup fails too, only a stuck partial grid ends the run" with scenarios {
   with_islands(() => {
     var stuck_grids = 0, stuck_lists = 0
-    fail_each_disk_call("{salvaging} jan", more: 1, (out, ran) => {
+    fail_each_disk_call("--start 0 --margin 0.002 --salvage 90 jan", more: 1, (out, ran) => {
       check_salvage(out)
       if results_of("jan", out) == ["doubtful"] {
         stuck_lists += 1
@@ -696,7 +636,7 @@ test "on a disk that ignores case, a name that's taken never costs a salvage" wi
     whole = run_command("{islands} --margin 0.002 --salvage 90 jan in/JAN")
     expect whole.exit_code == 2 and whole.stdout.ends_with("its grid can't be saved\n")
     expect results_of("jan") == ["partial", "doubtful"]
-    fail_each_disk_call("{salvaging} jan in/JAN", more: 0, (out, ran) => {
+    fail_each_disk_call("--start 0 --margin 0.002 --salvage 90 jan in/JAN", more: 0, (out, ran) => {
       if ran.stdout.starts_with(jan_salvaged) { check_salvage(out) }
     })
   })
@@ -826,7 +766,7 @@ test "a file that masks fit with and without its last number is undecided" with 
       == CommandResult { exit_code: 1, stdout: "mar: undecided: {reason}\n{feb_clear}" }
     expect results_of("mar") == []
     expect read_file("out/undecided.csv") == "file,reason\nmar,\"{reason}\"\n"
-    expect row_of("mar", "out/report.csv") == ["undecided"] + List<Text>.filled(11, "")
+    expect row_of("mar") == ["undecided"] + List<Text>.filled(11, "")
 
     // That's so even if the number is a marker.
     expect run_command("{end_marked.replace("--out out", "--out o")} --missing 32382 mar")
@@ -853,8 +793,8 @@ test "a file with a step over the limit gets no grid, and keeps its readings" wi
     expect read_file("out/undecided.csv") == "file,reason\ndamaged,{damage_found}\n"
 
     _ = run_command("--masks masks --out o --start 0 --margin 0.002 damaged")
-    row = row_of("damaged", "out/report.csv")
-    expect row[..2] == ["undecided", ""] and row[2..] == row_of("damaged")[2..]
+    row = row_of("damaged")
+    expect row[..2] == ["undecided", ""] and row[2..] == row_of("damaged", out: "o")[2..]
   })
 }
 
@@ -924,8 +864,8 @@ test "a file that has lost a value doesn't get its end mark as a temperature" wi
     expect run_command("{end_marked} --missing -22077 lost feb")
       == CommandResult { exit_code: 1, stdout: "lost: undecided: {mark_needed}\n{feb_clear}" }
     expect results_of("lost") == []
-    expect row_of("lost", "out/undecided.csv") == [mark_needed]
-    expect row_of("lost", "out/report.csv") == ["undecided"] + List<Text>.filled(11, "")
+    expect row_of("lost", report: "undecided.csv") == [mark_needed]
+    expect row_of("lost") == ["undecided"] + List<Text>.filled(11, "")
   })
 }
 
@@ -957,7 +897,7 @@ test "whichever call to the disk fails, a big file's trouble is only its own" wi
   with_islands(() => {
     write_file("big", "0".repeat(100))
     var unread = 0
-    fail_each_disk_call("--masks masks --start 0 big feb", more: 0, (out, ran) => {
+    fail_each_disk_call("--start 0 --margin 0.002 big feb", more: 0, (out, ran) => {
       if ran.stdout.starts_with("big: undecided: big: ") {
         unread += 1
         expect ran.exit_code == 2 and ran.stdout.ends_with(feb_clear)
