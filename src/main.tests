@@ -2,6 +2,7 @@
 import server/scenarios {
   CommandResult, check_concurrent, read_file, read_file_bytes, run_command, write_file,
 }
+import ./runs/archives/islands
 import ./runs/archives/months
 import ./runs/archives/sea
 import ./runs/commands {
@@ -248,7 +249,9 @@ test "a name that's too long for a grid doesn't stop the other files" with scena
     write_file(long, months.jan)
     expect coastline("{months.options} {long} feb jan") == CommandResult {
       exit_code: 2,
-      stdout: "{long}: undecided: its grid can't be saved\n{months.feb_restored}{months.jan_restored}",
+      stdout: "{long}: undecided: its grid can't be saved\n"
+        + months.feb_restored
+        + months.jan_restored,
       stderr: "coastline: \"out/grids/{long}.csv\": the path or the operation is invalid\n",
     }
 
@@ -379,85 +382,48 @@ test "two runs never mix their results in one folder" with scenarios {
   })
 }
 
-// Two masks that differ by one island, a file that's too close to decide and one that isn't.
-const island_map = "..##....\n.#......\n....#...\n##....##\n"
-const moved_map = "..##....\n..#.....\n....#...\n##....##\n"
-const third_map = "..##....\n.#......\n.....#..\n##....##\n"
-const close_jan = "30<0R0L0A0:060D0Q0V0P0C0;0=0D0L0U0Q0G0?0L0V0]0X0"
-const clear_feb = "30:0S0I0>06060H0P0T0M0F0>0<0B0I0R0Q0F0@0M0X0^0V0"
-
-const near_tie = "1971.txt (southward, eastward from 0E) is only 0.000167 ahead of "
-  + "1985.txt (southward, eastward from 0E)"
-
-const jan_salvaged = "jan: undecided: {near_tie}; salvaged 23 of 24 measured values\n"
-const feb_clear = "feb: restored: 1971.txt (southward, eastward from 0E) leads by 0.007790\n"
-const jan_list = "row,column,best\n2,2,NaN\n2,3,123.56\n"
-const jan_partial = """
-  123.39,123.48,NaN,NaN,123.70,123.64,123.53,123.46
-  123.42,,,123.69,123.74,123.68,123.55,123.47
-  123.49,123.56,123.64,123.73,NaN,123.69,123.59,123.51
-  NaN,NaN,123.64,123.74,123.81,123.76,NaN,NaN
-
-  """
-
-const islands = "--masks masks --out out --start 0"
-
-fn with_islands(scene: fn()) {
-  scenarios.run(
-    main,
-    autostart: false,
-    files: [
-      ("masks/1971.txt", island_map),
-      ("masks/1985.txt", moved_map),
-      ("jan", close_jan),
-      ("feb", clear_feb),
-    ],
-    scene,
-  )
-}
-
 test "a salvaged file stays undecided, and gets a partial grid and a list" with scenarios {
-  with_islands(() => {
-    write_file("mar", close_jan[..46])
-    expect run_command("{islands} --margin 0.002 --salvage 90 jan feb mar") == CommandResult {
+  with_files(islands.files, () => {
+    write_file("mar", islands.jan[..46])
+    expect coastline("{islands.salvage_options} jan feb mar") == CommandResult {
       exit_code: 1,
-      stdout: "{jan_salvaged}{feb_clear}mar: undecided: no mask has exactly 23 ocean cells\n",
+      stdout: "{islands.jan_salvaged}{islands.feb_restored}"
+        + "mar: undecided: no mask has exactly 23 ocean cells\n",
     }
 
-    expect read_file("out/partial/jan.csv") == jan_partial
-    expect read_file("out/doubtful/jan.csv") == jan_list
+    expect read_file("out/partial/jan.csv") == islands.jan_partial
+    expect read_file("out/doubtful/jan.csv") == islands.jan_list
     expect results_of("jan") == ["partial", "doubtful"]
     expect results_of("feb") == ["grids"] and results_of("mar") == []
     expect row_of("jan")[..2] == ["undecided", "same"]
     expect read_file("out/undecided.csv") is some(list)
-      and list.lines()[1] == "jan,\"{near_tie}; salvaged 23 of 24 measured values\""
+      and list.lines()[1] == "jan,\"{islands.jan_gap}; salvaged 23 of 24 measured values\""
   })
 }
 
 test "a third reading counts once the margin reaches it, even above the limit" with scenarios {
-  with_islands(() => {
-    write_file("masks/1990.txt", third_map)
-    expect run_command("{islands} --margin 0.001124 --salvage 100 jan") == CommandResult {
+  with_files(islands.files, () => {
+    write_file("masks/1990.txt", islands.third_map)
+    expect coastline("--start 0 --margin 0.001124 --salvage 100 jan") == CommandResult {
       exit_code: 1,
-      stdout: "jan: undecided: {near_tie}; not salvaged: "
+      stdout: "jan: undecided: {islands.jan_gap}; not salvaged: "
         + "the close readings agree on 23 of 24 measured values\n",
     }
 
     row = row_of("jan")
     expect row[..2] == ["undecided", ""] and results_of("jan") == []
     for at, limit in ["", "--max-score {row[6]} "] {
-      expect run_command(
-        "--masks masks --out o{at} --start 0 --margin 0.001125 --salvage 90 {limit}jan"
-      ) == CommandResult { exit_code: 1, stdout: jan_salvaged.replace("23 of", "22 of") }
+      expect coastline("--start 0 --margin 0.001125 --salvage 90 {limit}jan", out: "out{at}")
+        == CommandResult { exit_code: 1, stdout: islands.jan_salvaged.replace("23 of", "22 of") }
     }
   })
 }
 
 test "markers aren't counted, and an agreed one is written like any value" with scenarios {
-  with_islands(() => {
+  with_files(islands.files, () => {
     write_file("jan", "30<0R0~~~~:060D0Q0V0P0C0;0=0D0L0U0Q0G0?0L0~~~~X0")
     write_file("feb", "30<0R0~~~~~~60D0Q0V0P0C0;0=0D0L0U0Q0G0?0L0~~~~X0")
-    expect run_command("{islands} --margin 0.003 --missing 32382 --salvage 95 jan feb")
+    expect coastline("--start 0 --margin 0.003 --missing 32382 --salvage 95 jan feb")
       == CommandResult {
         exit_code: 1,
         stdout: """
@@ -473,11 +439,11 @@ test "markers aren't counted, and an agreed one is written like any value" with 
 }
 
 test "a file that's too rough gets no ending, and one with no steps isn't salvaged" with scenarios {
-  with_islands(() => {
+  with_files(islands.files, () => {
     write_file("noise", "P0]0s030k0O060D0>0_0l0O0`0u0=0y0O010K0d0S0G0a0D0")
     write_file("ice", "~~~~S0~~~~~~~~~~~~~~M0C0>0~~~~~~S0~~~~~~~~~~~~~~")
-    expect run_command(
-      "{islands} --margin 0.05 --missing 32382 --max-score 0.1 --salvage 1 noise ice"
+    expect coastline(
+      "--start 0 --margin 0.05 --missing 32382 --max-score 0.1 --salvage 1 noise ice"
     )
       == CommandResult {
         exit_code: 1,
@@ -494,40 +460,44 @@ test "a file that's too rough gets no ending, and one with no steps isn't salvag
 }
 
 test "a file isn't salvaged if a close mask has another shape" with scenarios {
-  with_islands(() => {
-    write_file("two/1971.txt", island_map)
+  with_files(islands.files, () => {
+    write_file("two/1971.txt", islands.map)
     write_file("two/coarse.txt", "......\n".repeat(4))
-    expect run_command("--masks two --margin 0.1 --out out --start 0 --salvage 1 jan")
-      == CommandResult {
-        exit_code: 1,
-        stdout: "jan: undecided: 1971.txt (southward, eastward from 0E) is only 0.014214 ahead of "
-          + "1971.txt (southward, westward from 0E); not salvaged: the close masks differ in shape\n",
-      }
+    expect coastline("--start 0 --margin 0.1 --salvage 1 jan", masks: "two") == CommandResult {
+      exit_code: 1,
+      stdout: "jan: undecided: 1971.txt (southward, eastward from 0E) is only 0.014214 ahead of "
+        + "1971.txt (southward, westward from 0E); not salvaged: the close masks differ in shape\n",
+    }
 
     expect row_of("jan")[1] == "" and results_of("jan") == []
   })
 }
 
 test "a file isn't salvaged if the old reader differs" with scenarios, OldReader = FaultyReader {} {
-  with_islands(() => {
+  with_files(islands.files, () => {
     write_file(
       "north",
-      [close_jan[40..], close_jan[26..40], close_jan[12..26], close_jan[..12]].join(""),
+      [islands.jan[40..], islands.jan[26..40], islands.jan[12..26], islands.jan[..12]].join(""),
     )
-    reason = "{near_tie.replace("southward", "northward")}; not salvaged: the old reader differs"
-    expect run_command("{islands} --margin 0.002 --salvage 90 north jan")
-      == CommandResult { exit_code: 2, stdout: "north: undecided: {reason}\n{jan_salvaged}" }
+    reason =
+      "{islands.jan_gap.replace("southward", "northward")}; not salvaged: the old reader differs"
+    expect coastline("{islands.salvage_options} north jan") == CommandResult {
+      exit_code: 2,
+      stdout: "north: undecided: {reason}\n{islands.jan_salvaged}",
+    }
+
     expect row_of("north")[1] == "differs" and results_of("north") == []
   })
 }
 
 test "a name that's too long for a partial grid doesn't stop the other files" with scenarios {
-  with_islands(() => {
+  with_files(islands.files, () => {
     long = "n".repeat(252)
-    write_file(long, close_jan)
-    expect run_command("{islands} --margin 0.002 --salvage 90 {long} jan") == CommandResult {
+    write_file(long, islands.jan)
+    expect coastline("{islands.salvage_options} {long} jan") == CommandResult {
       exit_code: 2,
-      stdout: "{long}: undecided: {near_tie}; not salvaged: its grid can't be saved\n{jan_salvaged}",
+      stdout: "{long}: undecided: {islands.jan_gap}; not salvaged: its grid can't be saved\n"
+        + islands.jan_salvaged,
       stderr: "coastline: \"out/doubtful/{long}.csv\": the path or the operation is invalid\n",
     }
 
@@ -538,11 +508,11 @@ test "a name that's too long for a partial grid doesn't stop the other files" wi
 const rivals_header = "file,mask,rows,direction,start,score"
 
 test "rivals.csv has each close reading of each file that got an ending" with scenarios {
-  with_islands(() => {
-    write_file("masks/1990.txt", third_map)
+  with_files(islands.files, () => {
+    write_file("masks/1990.txt", islands.third_map)
     write_file("flat", "30".repeat(24))
-    write_file("mar", close_jan[..46])
-    _ = run_command("{islands} --margin 0.001125 --salvage 92 jan mar flat feb")
+    write_file("mar", islands.jan[..46])
+    _ = coastline("--start 0 --margin 0.001125 --salvage 92 jan mar flat feb")
     rivals = read_file("out/rivals.csv") else panic("it wasn't saved")
     expect rivals.lines()[..4] == [
       rivals_header,
@@ -560,24 +530,22 @@ test "rivals.csv has each close reading of each file that got an ending" with sc
 }
 
 test "rivals.csv is saved with --salvage, even if it's empty, and not without" with scenarios {
-  with_islands(() => {
-    expect run_command("{islands} --margin 0.002 jan")
-      == CommandResult { exit_code: 1, stdout: "jan: undecided: {near_tie}\n" }
+  with_files(islands.files, () => {
+    expect coastline("{islands.options} jan")
+      == CommandResult { exit_code: 1, stdout: "jan: undecided: {islands.jan_gap}\n" }
     expect read_file("out/rivals.csv") is none and results_of("jan") == []
-    expect run_command("--masks masks --out o --start 0 --margin 0.002 --salvage 90 feb")
-      == CommandResult { stdout: feb_clear }
-    expect read_file("o/rivals.csv") == "{rivals_header}\n"
+    expect coastline("{islands.salvage_options} feb", out: "other")
+      == CommandResult { stdout: islands.feb_restored }
+    expect read_file("other/rivals.csv") == "{rivals_header}\n"
   })
 }
-
-const salvaging = "--masks masks --start 0 --salvage 90"
 
 // Checks what has to be true of jan's results, however the run ended.
 fn check_salvage(out: Str) {
   list = read_file("{out}/doubtful/jan.csv")
   grid = read_file("{out}/partial/jan.csv")
-  expect list is none or list == jan_list
-  expect grid is none or (grid == jan_partial and list == jan_list)
+  expect list is none or list == islands.jan_list
+  expect grid is none or (grid == islands.jan_partial and list == islands.jan_list)
   expect read_file("{out}/grids/jan.csv") is none
   if read_file("{out}/report.csv") is not none {
     expect read_file("{out}/undecided.csv") is some(reasons)
@@ -588,9 +556,9 @@ fn check_salvage(out: Str) {
 }
 
 test "whichever call to the disk fails, a salvage's trouble is only its own" with scenarios {
-  with_islands(() => {
+  with_files(islands.files, () => {
     var causes = ""
-    fail_each_disk_call("--start 0 --margin 0.002 --salvage 90 jan feb", more: 0, (out, ran) => {
+    fail_each_disk_call("{islands.salvage_options} jan feb", more: 0, (out, ran) => {
       check_salvage(out)
       if ran.stderr.contains("{out}/rivals.csv") {
         expect ran.exit_code == 2 and read_file("{out}/report.csv") is none
@@ -600,7 +568,8 @@ test "whichever call to the disk fails, a salvage's trouble is only its own" wit
         causes += ran.stderr
         expect ran.exit_code == 2 and results_of("jan", out) == []
         expect ran.stdout
-          == "jan: undecided: {near_tie}; not salvaged: its grid can't be saved\n{feb_clear}"
+          == "jan: undecided: {islands.jan_gap}; not salvaged: its grid can't be saved\n"
+            + islands.feb_restored
         expect row_of("jan", out)[..2] == ["undecided", "same"]
       }
     })
@@ -612,9 +581,9 @@ test "whichever call to the disk fails, a salvage's trouble is only its own" wit
 }
 
 test "if the cleanup fails too, only a stuck partial grid ends the run" with scenarios {
-  with_islands(() => {
+  with_files(islands.files, () => {
     var stuck_grids = 0, stuck_lists = 0
-    fail_each_disk_call("--start 0 --margin 0.002 --salvage 90 jan", more: 1, (out, ran) => {
+    fail_each_disk_call("{islands.salvage_options} jan", more: 1, (out, ran) => {
       check_salvage(out)
       if results_of("jan", out) == ["doubtful"] {
         stuck_lists += 1
@@ -630,98 +599,96 @@ test "if the cleanup fails too, only a stuck partial grid ends the run" with sce
 }
 
 test "on a disk that ignores case, a name that's taken never costs a salvage" with scenarios {
-  with_islands(() => {
-    write_file("in/JAN", close_jan.replace("X0", "Y0"))
+  with_files(islands.files, () => {
+    write_file("in/JAN", islands.jan.replace("X0", "Y0"))
     scenarios.main_host().edit_disk(disk => { disk.ignores_case = true })
-    whole = run_command("{islands} --margin 0.002 --salvage 90 jan in/JAN")
+    whole = coastline("{islands.salvage_options} jan in/JAN")
     expect whole.exit_code == 2 and whole.stdout.ends_with("its grid can't be saved\n")
     expect results_of("jan") == ["partial", "doubtful"]
-    fail_each_disk_call("--start 0 --margin 0.002 --salvage 90 jan in/JAN", more: 0, (out, ran) => {
-      if ran.stdout.starts_with(jan_salvaged) { check_salvage(out) }
+    fail_each_disk_call("{islands.salvage_options} jan in/JAN", more: 0, (out, ran) => {
+      if ran.stdout.starts_with(islands.jan_salvaged) { check_salvage(out) }
     })
   })
 }
 
 test "a kill, a power cut or a failing disk never leaves a partial grid without its list"
     with scenarios {
-  with_islands(() => {
-    ran = simulate(() => run_command("{salvaging} --margin 0.002 --out out jan"))
+  with_files(islands.files, () => {
+    ran = simulate(() => coastline("{islands.salvage_options} jan"))
     check_salvage("out")
     expect ran.exit_code != 0
     if ran.exit_code == 1 {
-      expect ran.stdout == jan_salvaged and results_of("jan").size == 2
+      expect ran.stdout == islands.jan_salvaged and results_of("jan").size == 2
     }
   })
 }
 
 test "two runs never mix their salvage in one folder" with scenarios {
-  with_islands(() => {
+  with_files(islands.files, () => {
     write_file("in/jan", "30".repeat(24))
-    command = "{salvaging} --margin 0.002 --out out"
+    command = command_line(islands.salvage_options)
     check_concurrent("{command} jan", "{command} in/jan")
   })
 }
 
-// `clear_feb`'s grid, scanned northward and westward.
-const backward = "V0^0X0M0@0F0Q0R0I0B0<0>0F0M0T0P0H06060>0I0S0:030"
-const backward_restored = "restored: 1971.txt (northward, westward from 0E) leads by 0.007790\n"
-const end_marked = "{islands} --margin 0.002 --end-mark 32382"
+const end_marked = "{islands.options} --end-mark 32382"
 const mark_needed = "a mask fits only if its end mark is a value"
 
 test "files with and without an end mark are read in one run" with scenarios {
-  with_islands(() => {
-    write_file("feb", "{clear_feb}~~")
-    write_file("mar", backward)
-    expect run_command("{end_marked} feb mar")
-      == CommandResult { stdout: "{feb_clear}mar: {backward_restored}" }
+  with_files(islands.files, () => {
+    write_file("feb", "{islands.feb}~~")
+    write_file("mar", islands.backward)
+    expect coastline("{end_marked} feb mar")
+      == CommandResult { stdout: "{islands.feb_restored}mar: {islands.backward_restored}" }
     grid = read_file("out/grids/feb.csv") else panic("it has no grid")
     expect grid.ends_with("\nNaN,NaN,123.65,123.76,123.82,123.74,NaN,NaN\n")
     expect read_file("out/grids/mar.csv") == grid
 
-    expect run_command("--masks masks --out o --start 0 --margin 0.002 feb mar") == CommandResult {
+    expect coastline("{islands.options} feb mar", out: "other") == CommandResult {
       exit_code: 1,
-      stdout: "feb: undecided: no mask has exactly 25 ocean cells\nmar: {backward_restored}",
+      stdout: "feb: undecided: no mask has exactly 25 ocean cells\n"
+        + "mar: {islands.backward_restored}",
     }
   })
 }
 
 test "an end mark can be any stored number, and isn't scored" with scenarios {
   mark: i16 = each(-22_077, 0, -32_768, 32_767)
-  with_islands(() => {
-    write_file("mar", concat([backward, file_of([mark])]))
-    expect run_command("{islands} --margin 0.002 --max-score 0.1 --end-mark {mark} mar")
-      == CommandResult { stdout: "mar: {backward_restored}" }
+  with_files(islands.files, () => {
+    write_file("mar", concat([islands.backward, file_of([mark])]))
+    expect coastline("{islands.options} --max-score 0.1 --end-mark {mark} mar")
+      == CommandResult { stdout: "mar: {islands.backward_restored}" }
   })
 }
 
 test "the end mark's number can be a marker earlier in the file" with scenarios {
-  with_islands(() => {
-    write_file("feb", "{clear_feb[..6]}~~{clear_feb[8..]}~~")
-    expect run_command("{end_marked} --missing 32382 feb")
-      == CommandResult { stdout: feb_clear.replace("0.007790", "0.008799") }
+  with_files(islands.files, () => {
+    write_file("feb", "{islands.feb[..6]}~~{islands.feb[8..]}~~")
+    expect coastline("{end_marked} --missing 32382 feb")
+      == CommandResult { stdout: islands.feb_restored.replace("0.007790", "0.008799") }
     expect read_file("out/grids/feb.csv") is some(grid) and grid.count("323.82") == 1
   })
 }
 
 test "a salvage doesn't count or write the end mark" with scenarios {
-  with_islands(() => {
-    write_file("jan", "{close_jan}~~")
-    expect run_command("{end_marked} --salvage 90 jan")
-      == CommandResult { exit_code: 1, stdout: jan_salvaged }
-    expect read_file("out/partial/jan.csv") == jan_partial
-    expect read_file("out/doubtful/jan.csv") == jan_list
+  with_files(islands.files, () => {
+    write_file("jan", "{islands.jan}~~")
+    expect coastline("{end_marked} --salvage 90 jan")
+      == CommandResult { exit_code: 1, stdout: islands.jan_salvaged }
+    expect read_file("out/partial/jan.csv") == islands.jan_partial
+    expect read_file("out/doubtful/jan.csv") == islands.jan_list
   })
 }
 
 test "a file has one end mark at most, which its reason doesn't count" with scenarios {
-  with_islands(() => {
-    write_file("short", "{clear_feb[..40]}~~")
-    write_file("other", "{clear_feb}é")
-    write_file("twice", "{clear_feb}~~~~")
-    write_file("odd", "{clear_feb}0~~")
+  with_files(islands.files, () => {
+    write_file("short", "{islands.feb[..40]}~~")
+    write_file("other", "{islands.feb}é")
+    write_file("twice", "{islands.feb}~~~~")
+    write_file("odd", "{islands.feb}0~~")
     write_file("bare", "~~")
     write_file("empty", "")
-    expect run_command("{end_marked} short other twice odd bare empty") == CommandResult {
+    expect coastline("{end_marked} short other twice odd bare empty") == CommandResult {
       exit_code: 1,
       stdout: """
         short: undecided: no mask has exactly 20 ocean cells
@@ -737,106 +704,107 @@ test "a file has one end mark at most, which its reason doesn't count" with scen
 }
 
 test "a last temperature that equals the end mark is only kept without the option" with scenarios {
-  with_islands(() => {
-    expect run_command("--masks masks --out o --start 0 --margin 0.002 --end-mark 12374 feb")
+  with_files(islands.files, () => {
+    expect coastline("{islands.options} --end-mark 12374 feb", out: "other")
       == CommandResult { exit_code: 1, stdout: "feb: undecided: {mark_needed}\n" }
-    expect run_command("{islands} --margin 0.002 feb") == CommandResult { stdout: feb_clear }
+    expect coastline("{islands.options} feb") == CommandResult { stdout: islands.feb_restored }
     expect read_file("out/grids/feb.csv") is some(grid) and grid.ends_with(",123.74,NaN,NaN\n")
   })
 }
 
 test "a last marker is kept, whether or not it has the end mark's number" with scenarios {
-  with_islands(() => {
-    write_file("feb", "{clear_feb[..46]}~~")
-    write_file("in/feb", "{clear_feb[..46]}é")
-    ran = run_command("{end_marked} --missing 32382 feb")
+  with_files(islands.files, () => {
+    write_file("feb", "{islands.feb[..46]}~~")
+    write_file("in/feb", "{islands.feb[..46]}é")
+    ran = coastline("{end_marked} --missing 32382 feb")
     expect ran.exit_code == 0
-    expect ran
-      == run_command("{end_marked.replace("--out out", "--out o")} --missing -22077 in/feb")
-    expect read_file("out/report.csv") == read_file("o/report.csv")
+    expect ran == coastline("{end_marked} --missing -22077 in/feb", out: "other")
+    expect read_file("out/report.csv") == read_file("other/report.csv")
   })
 }
 
 test "a file that masks fit with and without its last number is undecided" with scenarios {
   reason = "its last number could be an end mark or a value, since masks fit both ways"
-  with_islands(() => {
-    write_file("masks/1990.txt", island_map.replace("##....##", "##.....#"))
-    write_file("mar", "{clear_feb}~~")
-    expect run_command("{end_marked} --salvage 1 mar feb")
-      == CommandResult { exit_code: 1, stdout: "mar: undecided: {reason}\n{feb_clear}" }
+  with_files(islands.files, () => {
+    write_file("masks/1990.txt", islands.map.replace("##....##", "##.....#"))
+    write_file("mar", "{islands.feb}~~")
+    expect coastline("{end_marked} --salvage 1 mar feb")
+      == CommandResult { exit_code: 1, stdout: "mar: undecided: {reason}\n{islands.feb_restored}" }
     expect results_of("mar") == []
     expect read_file("out/undecided.csv") == "file,reason\nmar,\"{reason}\"\n"
     expect row_of("mar") == ["undecided"] + List<Text>.filled(11, "")
 
     // That's so even if the number is a marker.
-    expect run_command("{end_marked.replace("--out out", "--out o")} --missing 32382 mar")
+    expect coastline("{end_marked} --missing 32382 mar", out: "other")
       == CommandResult { exit_code: 1, stdout: "mar: undecided: {reason}\n" }
   })
 }
 
-// `clear_feb`, with the bit that's worth 20.48 degrees flipped in its first value.
+// `islands.feb`, with the bit that's worth 20.48 degrees flipped in its first value.
 const damaged_feb = "38:0S0I0>06060H0P0T0M0F0>0<0B0I0R0Q0F0@0M0X0^0V0"
 const damage_found = "the best reading has 123.42 beside 143.87"
 
 test "a file with a step over the limit gets no grid, and keeps its readings" with scenarios {
-  with_islands(() => {
+  with_files(islands.files, () => {
     write_file("damaged", damaged_feb)
     write_file("gap", "30:0S0I0>06060H0P0~~M0F0>0<0B0I0R0Q0F0@0M0X0^0V0")
-    expect run_command("{islands} --margin 0.002 --missing 32382 --max-step 4 damaged feb gap")
+    expect coastline("{islands.options} --missing 32382 --max-step 4 damaged feb gap")
       == CommandResult {
         exit_code: 1,
-        stdout: "damaged: undecided: {damage_found}\n{feb_clear}"
+        stdout: "damaged: undecided: {damage_found}\n{islands.feb_restored}"
           + "gap: restored: 1971.txt (southward, eastward from 0E) leads by 0.008003\n",
       }
 
     expect results_of("damaged") == []
     expect read_file("out/undecided.csv") == "file,reason\ndamaged,{damage_found}\n"
 
-    _ = run_command("--masks masks --out o --start 0 --margin 0.002 damaged")
+    _ = coastline("{islands.options} damaged", out: "other")
     row = row_of("damaged")
-    expect row[..2] == ["undecided", ""] and row[2..] == row_of("damaged", out: "o")[2..]
+    expect row[..2] == ["undecided", ""] and row[2..] == row_of("damaged", out: "other")[2..]
   })
 }
 
 test "the step's limit comes after the score's, and before the margin and salvage" with scenarios {
-  with_islands(() => {
+  with_files(islands.files, () => {
     write_file("damaged", damaged_feb)
     limits = "--max-score 1 --max-step 0.11"
-    expect run_command("{islands} --margin 0.002 {limits} --salvage 90 feb jan damaged")
-      == CommandResult {
-        exit_code: 1,
-        stdout: "{feb_clear}jan: undecided: the best reading has 123.55 beside 123.68\n"
-          + "damaged: undecided: the best score, 4.456436, is over the limit\n",
-      }
+    expect coastline("{islands.options} {limits} --salvage 90 feb jan damaged") == CommandResult {
+      exit_code: 1,
+      stdout: "{islands.feb_restored}jan: undecided: the best reading has 123.55 beside 123.68\n"
+        + "damaged: undecided: the best score, 4.456436, is over the limit\n",
+    }
 
     expect results_of("jan") == [] and read_file("out/rivals.csv") == "{rivals_header}\n"
   })
 }
 
 test "a start near a cell's middle begins with that cell, and any other at an edge" with scenarios {
-  with_islands(() => {
+  with_files(islands.files, () => {
     write_file("mar", "V0^0X0M0<0@0F0Q0R0I0B060>0F0M0T0P0H03060>0I0S0:0")
-    expect run_command("--masks masks --margin 0.002 --out middle --start 33.7 feb mar")
-      == CommandResult { stdout: "{feb_clear}mar: {backward_restored.replace(" 0E", " 45E")}" }
+    expect coastline("--margin 0.002 --start 33.7 feb mar", out: "middle") == CommandResult {
+      stdout: "{islands.feb_restored}mar: {islands.backward_restored.replace(" 0E", " 45E")}",
+    }
 
-    write_file("mar", backward)
-    expect run_command("--masks masks --margin 0.002 --out edge --start 11.25 feb mar")
-      == CommandResult { stdout: "{feb_clear}mar: {backward_restored}" }
+    write_file("mar", islands.backward)
+    expect coastline("--margin 0.002 --start 11.25 feb mar", out: "edge")
+      == CommandResult { stdout: "{islands.feb_restored}mar: {islands.backward_restored}" }
   })
 }
 
 test "a second folder of masks doesn't replace the first" with scenarios {
-  with_islands(() => {
-    write_file("old/1971", island_map)
-    write_file("new/1985", moved_map)
-    expect run_command("--masks old --masks new --margin 0.002 --out out --start 0 feb")
+  with_files(islands.files, () => {
+    write_file("old/1971", islands.map)
+    write_file("new/1985", islands.moved_map)
+    expect coastline("--masks new {islands.options} feb", masks: "old")
       == refusal("--masks was given twice (see --help)")
   })
 }
 
 test "only --start and --missing may be repeated, even with the same value" with scenarios {
-  all = "{end_marked} --missing 1 --max-score 1 --max-step 4 --salvage 90"
-  with_islands(() => {
+  all = command_line(
+    "{islands.salvage_options} --end-mark 32382 --missing 1 --max-score 1 --max-step 4"
+  )
+  with_files(islands.files, () => {
     for (option, value) in [
       ("--masks", "masks"),
       ("--margin", "0.002"),
@@ -849,20 +817,24 @@ test "only --start and --missing may be repeated, even with the same value" with
     ] {
       for again in ["{option} {value} feb", "feb {option}={value}"] {
         expect run_command("{all} {again}") == refusal("{option} was given twice (see --help)")
-        expect not scenarios.main_host().edit_disk(disk => disk.is_folder("out"))
+        expect not has_folder("out")
       }
     }
 
-    expect run_command("{all} --start 0 --missing 1 feb") == CommandResult { stdout: feb_clear }
+    expect run_command("{all} --start 0 --missing 1 feb")
+      == CommandResult { stdout: islands.feb_restored }
   })
 }
 
 test "a file that has lost a value doesn't get its end mark as a temperature" with scenarios {
-  with_islands(() => {
+  with_files(islands.files, () => {
     write_file("lost", "30:0S0I0>06060H0P0T0F0>0<0B0I0R0Q0F0@0M0X0^0V0~~")
-    write_file("feb", "{clear_feb}~~")
-    expect run_command("{end_marked} --missing -22077 lost feb")
-      == CommandResult { exit_code: 1, stdout: "lost: undecided: {mark_needed}\n{feb_clear}" }
+    write_file("feb", "{islands.feb}~~")
+    expect coastline("{end_marked} --missing -22077 lost feb") == CommandResult {
+      exit_code: 1,
+      stdout: "lost: undecided: {mark_needed}\n{islands.feb_restored}",
+    }
+
     expect results_of("lost") == []
     expect row_of("lost", report: "undecided.csv") == [mark_needed]
     expect row_of("lost") == ["undecided"] + List<Text>.filled(11, "")
@@ -870,37 +842,38 @@ test "a file that has lost a value doesn't get its end mark as a temperature" wi
 }
 
 test "a last number that's both the end mark and a marker is what the masks need" with scenarios {
-  with_islands(() => {
-    write_file("ice", "{clear_feb[..46]}~~")
-    write_file("feb", "{clear_feb}~~")
-    expect run_command("{end_marked} --missing 32382 ice feb") == CommandResult {
-      stdout: "ice: restored: 1971.txt (southward, eastward from 0E) leads by 0.008193\n{feb_clear}",
+  with_files(islands.files, () => {
+    write_file("ice", "{islands.feb[..46]}~~")
+    write_file("feb", "{islands.feb}~~")
+    expect coastline("{end_marked} --missing 32382 ice feb") == CommandResult {
+      stdout: "ice: restored: 1971.txt (southward, eastward from 0E) leads by 0.008193\n"
+        + islands.feb_restored,
     }
   })
 }
 
 test "a file that's too big for every mask is listed, and doesn't stop the others" with scenarios {
-  with_islands(() => {
+  with_files(islands.files, () => {
     write_file("big", "0".repeat(200_000))
     write_file("ended", "0".repeat(200_000) + "~~")
     write_file("odd", "0".repeat(199_999) + "~~")
-    expect run_command("{end_marked} big ended odd feb") == CommandResult {
+    expect coastline("{end_marked} big ended odd feb") == CommandResult {
       exit_code: 1,
       stdout: "big: undecided: no mask has exactly 100,000 ocean cells\n"
         + "ended: undecided: no mask has exactly 100,000 ocean cells\n"
-        + "odd: undecided: the file ends in the middle of a value\n{feb_clear}",
+        + "odd: undecided: the file ends in the middle of a value\n{islands.feb_restored}",
     }
   })
 }
 
 test "whichever call to the disk fails, a big file's trouble is only its own" with scenarios {
-  with_islands(() => {
+  with_files(islands.files, () => {
     write_file("big", "0".repeat(100))
     var unread = 0
-    fail_each_disk_call("--start 0 --margin 0.002 big feb", more: 0, (out, ran) => {
+    fail_each_disk_call("{islands.options} big feb", more: 0, (out, ran) => {
       if ran.stdout.starts_with("big: undecided: big: ") {
         unread += 1
-        expect ran.exit_code == 2 and ran.stdout.ends_with(feb_clear)
+        expect ran.exit_code == 2 and ran.stdout.ends_with(islands.feb_restored)
         expect read_file("{out}/report.csv") is not none
       } else if ran.stdout != "" {
         expect ran.stdout.starts_with("big: undecided: no mask has exactly 50 ocean cells\n")
