@@ -1,15 +1,12 @@
-// These tests run the real main on a simulated machine.
-import server/scenarios {
-  CommandResult, check_concurrent, read_file, read_file_bytes, run_command, write_file,
-}
+// Runs the real main on a simulated machine, for its main job. runs/ has the tests of each other
+// subject, and runs/commands.tests explains what they all share.
+import server/scenarios { CommandResult, check_concurrent, read_file, read_file_bytes, write_file }
+import ./old_reader { OldReader }
+import ./worlds { file_of }
 import ./runs/archives/islands
 import ./runs/archives/months
 import ./runs/archives/sea
-import ./runs/commands {
-  FaultyReader, coastline, command_line, has_folder, refusal, results_of, row_of,
-}
-import ./old_reader { OldReader }
-import ./worlds { file_of }
+import ./runs/commands { FaultyReader, coastline, command_line, results_of, row_of }
 
 pub fn with_files(files: [(Str, [u8])], scene: fn()) {
   scenarios.run(main, autostart: false, files: files, scene)
@@ -122,73 +119,6 @@ test "a reading that leads only because it has no steps gets no grid" with scena
   })
 }
 
-test "a bad value names its option, and nothing is written" with scenarios {
-  with_files(months.files, () => {
-    for (option, value) in [
-      ("--max-score", "-1"),
-      ("--max-score", "rough"),
-      ("--max-score", "0.0000001"),
-      ("--max-step", "-1"),
-      ("--max-step", "steep"),
-      ("--max-step", "0.0000001"),
-      ("--missing", "32768"),
-      ("--missing", "-32769"),
-      ("--missing", "-9.99"),
-      ("--end-mark", "32768"),
-      ("--end-mark", "-32769"),
-      ("--end-mark", "-9.99"),
-      ("--salvage", "0"),
-      ("--salvage", "-5"),
-      ("--salvage", "100.000001"),
-      ("--salvage", "0.0000001"),
-      ("--salvage", "90%"),
-    ] {
-      ran = coastline("{months.options} {option} {value} jan")
-      expect ran.exit_code == 2 and ran.stdout == "" and ran.stderr.lines()[0].contains(option)
-      expect not has_folder("out")
-    }
-  })
-}
-
-test "copies of a mask are one mask, however their lines end" with scenarios {
-  with_files(months.files, () => {
-    write_file("masks/1972", months.early_map)
-    write_file("masks/1984", months.late_map.trim_end())
-    expect coastline("{months.options} jan feb")
-      == CommandResult { stdout: months.jan_restored + months.feb_restored.replace("1985", "1984") }
-  })
-}
-
-// The third has the first's cells in rows of another width, and the fourth has one more of land.
-const some_maps: List<Text> = [
-  months.early_map,
-  months.late_map,
-  "..##.....#......\n....#...##....#.\n",
-  "#.##....\n.#......\n....#...\n##....#.\n",
-]
-
-// These are in the order of their bytes. The fourth is the one byte 0x80, which isn't UTF-8.
-const some_names: List<Text> = ["10", "9", "Z", "\u{10FE80}", "é"]
-
-type MapChoice = Int where 0 <= it < some_maps.size
-
-test "a run goes as if each mask's copies under later names weren't there" (maps: [MapChoice; 5])
-    with scenarios {
-  with_files(months.files, () => {
-    for at, name in some_names {
-      write_file("all/{name}", some_maps[maps[at]])
-      if not maps[..at].has(maps[at]) { write_file("firsts/{name}", some_maps[maps[at]]) }
-    }
-
-    write_file("short", months.jan[2..])
-    expect coastline("--margin 0.002 jan feb short", masks: "all", out: "a")
-      == coastline("--margin 0.002 jan feb short", masks: "firsts", out: "b")
-    for name in ["report.csv", "grids/jan.csv", "grids/feb.csv", "grids/short.csv"] {
-      expect read_file("a/{name}") == read_file("b/{name}")
-    }
-  })
-}
-
 test "a grid that differs from the old reader's isn't written, and the others are"
     with scenarios, OldReader = FaultyReader {} {
   with_files(sea.files, () => {
@@ -203,43 +133,6 @@ test "a grid that differs from the old reader's isn't written, and the others ar
       == "file,reason\nsea,\"{reason}\"\ncut,no mask has exactly 2 ocean cells\n"
     expect read_file("out/report.csv") is some(report)
       and report.lines()[1] == "sea,undecided,differs,{sea.readings}"
-  })
-}
-
-test "a file that can't be read is listed, and doesn't stop the others" with scenarios {
-  with_files(sea.files, () => {
-    expect coastline("{sea.options} in/lost sea").exit_code == 2
-    expect read_file("out/undecided.csv") == "file,reason\nlost,in/lost: no such file or folder\n"
-    expect read_file("out/grids/sea.csv") == sea.grid
-  })
-}
-
-test "a folder that's given as a file is reported by its name" with scenarios {
-  with_files(sea.files, () => {
-    write_file("in/sea", sea.file)
-    expect coastline("{sea.options} in/")
-      == CommandResult { exit_code: 2, stdout: "in: undecided: in/: it's a folder\n" }
-  })
-}
-
-test "a run that can't be done properly writes nothing" with scenarios {
-  with_files(sea.files, () => {
-    expect coastline("{sea.options} sea other/sea") == refusal("two of the files are named sea")
-    write_file("in/sea", sea.file)
-    expect coastline("{sea.options} in/sea", out: "in") == refusal("in isn't empty")
-    expect coastline("--margin -1 sea").exit_code == 2
-    expect coastline("{sea.options} --start 361 sea").exit_code == 2
-    write_file("bare/.hidden", "")
-    expect coastline("--margin 0 sea", masks: "bare") == refusal("the --masks folder has no masks")
-    write_file("masks/torn", "")
-    expect coastline("{sea.options} sea")
-      == refusal("mask torn: the mask's first line has no cells")
-    write_file("masks/torn", "...\n.o.")
-    expect coastline("{sea.options} sea")
-      == refusal("mask torn: line 2 has something other than # for land and . for ocean")
-    write_file("masks/torn", "...\n..")
-    expect coastline("{sea.options} sea") == refusal("mask torn: line 2 isn't as long as the first")
-    expect read_file("out/report.csv") is none and read_file("in/report.csv") is none
   })
 }
 
@@ -778,54 +671,6 @@ test "the step's limit comes after the score's, and before the margin and salvag
   })
 }
 
-test "a start near a cell's middle begins with that cell, and any other at an edge" with scenarios {
-  with_files(islands.files, () => {
-    write_file("mar", "V0^0X0M0<0@0F0Q0R0I0B060>0F0M0T0P0H03060>0I0S0:0")
-    expect coastline("--margin 0.002 --start 33.7 feb mar", out: "middle") == CommandResult {
-      stdout: "{islands.feb_restored}mar: {islands.backward_restored.replace(" 0E", " 45E")}",
-    }
-
-    write_file("mar", islands.backward)
-    expect coastline("--margin 0.002 --start 11.25 feb mar", out: "edge")
-      == CommandResult { stdout: "{islands.feb_restored}mar: {islands.backward_restored}" }
-  })
-}
-
-test "a second folder of masks doesn't replace the first" with scenarios {
-  with_files(islands.files, () => {
-    write_file("old/1971", islands.map)
-    write_file("new/1985", islands.moved_map)
-    expect coastline("--masks new {islands.options} feb", masks: "old")
-      == refusal("--masks was given twice (see --help)")
-  })
-}
-
-test "only --start and --missing may be repeated, even with the same value" with scenarios {
-  all = command_line(
-    "{islands.salvage_options} --end-mark 32382 --missing 1 --max-score 1 --max-step 4"
-  )
-  with_files(islands.files, () => {
-    for (option, value) in [
-      ("--masks", "masks"),
-      ("--margin", "0.002"),
-      ("--out", "out"),
-      ("--end-mark", "32382"),
-      ("--end-mark", "-22077"),
-      ("--max-score", "1"),
-      ("--max-step", "4"),
-      ("--salvage", "90"),
-    ] {
-      for again in ["{option} {value} feb", "feb {option}={value}"] {
-        expect run_command("{all} {again}") == refusal("{option} was given twice (see --help)")
-        expect not has_folder("out")
-      }
-    }
-
-    expect run_command("{all} --start 0 --missing 1 feb")
-      == CommandResult { stdout: islands.feb_restored }
-  })
-}
-
 test "a file that has lost a value doesn't get its end mark as a temperature" with scenarios {
   with_files(islands.files, () => {
     write_file("lost", "30:0S0I0>06060H0P0T0F0>0<0B0I0R0Q0F0@0M0X0^0V0~~")
@@ -848,20 +693,6 @@ test "a last number that's both the end mark and a marker is what the masks need
     expect coastline("{end_marked} --missing 32382 ice feb") == CommandResult {
       stdout: "ice: restored: 1971.txt (southward, eastward from 0E) leads by 0.008193\n"
         + islands.feb_restored,
-    }
-  })
-}
-
-test "a file that's too big for every mask is listed, and doesn't stop the others" with scenarios {
-  with_files(islands.files, () => {
-    write_file("big", "0".repeat(200_000))
-    write_file("ended", "0".repeat(200_000) + "~~")
-    write_file("odd", "0".repeat(199_999) + "~~")
-    expect coastline("{end_marked} big ended odd feb") == CommandResult {
-      exit_code: 1,
-      stdout: "big: undecided: no mask has exactly 100,000 ocean cells\n"
-        + "ended: undecided: no mask has exactly 100,000 ocean cells\n"
-        + "odd: undecided: the file ends in the middle of a value\n{islands.feb_restored}",
     }
   })
 }
