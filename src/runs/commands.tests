@@ -13,6 +13,11 @@ import ../worlds { file_of }
 
 expect file_of([12_339, 12_348, 32_382, -22_077]) == "30<0~~é".bytes
 
+pub const report_header = "file,status,old_reader,mask,rows,direction,start,score,"
+  + "runner_up_mask,runner_up_rows,runner_up_direction,runner_up_start,runner_up_score"
+
+pub const rivals_header = "file,mask,rows,direction,start,score"
+
 pub fn command_line(arguments: Str, masks: Str = "masks", out: Str = "out") -> Text {
   "--masks {masks} --out {out} {arguments}"
 }
