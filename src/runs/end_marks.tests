@@ -137,5 +137,7 @@ test "a file that masks fit with and without its last number is undecided" with 
     // That's so even if the number is a marker.
     expect coastline("{end_marked} --missing 32382 mar", out: "other")
       == CommandResult { exit_code: 1, stdout: "mar: undecided: {reason}\n" }
+    expect coastline("{end_marked} --missing 32382 --salvage 1 mar feb", out: "salvaged")
+      == CommandResult { exit_code: 1, stdout: "mar: undecided: {reason}\n{islands.feb_restored}" }
   })
 }

@@ -34,3 +34,17 @@ test "a file that's too big for every mask is listed, and doesn't stop the other
     }
   })
 }
+
+test "a missing file and an empty one are listed, whatever the masks' line ends" with scenarios {
+  with_files(islands.files, () => {
+    write_file("masks/.notes", "not a mask\n")
+    write_file("masks/1971.txt", islands.map.replace("\n", "\r\n"))
+    write_file("masks/1985.txt", islands.moved_map.trim_end())
+    write_file("empty", "")
+    expect coastline("{islands.options} gone empty feb") == CommandResult {
+      exit_code: 2,
+      stdout: "gone: undecided: gone: no such file or folder\n"
+        + "empty: undecided: no mask has exactly 0 ocean cells\n{islands.feb_restored}",
+    }
+  })
+}

@@ -3,7 +3,7 @@ import server/scenarios { CommandResult, read_file, write_file }
 import ../main { with_files }
 import ./archives/months
 import ./archives/sea
-import ./commands { coastline, refusal }
+import ./commands { coastline, has_folder, refusal }
 
 test "a bad mask, or none at all, stops the run" with scenarios {
   with_files(sea.files, () => {
@@ -18,7 +18,7 @@ test "a bad mask, or none at all, stops the run" with scenarios {
       == refusal("mask torn: line 2 has something other than # for land and . for ocean")
     write_file("masks/torn", "...\n..")
     expect coastline("{sea.options} sea") == refusal("mask torn: line 2 isn't as long as the first")
-    expect read_file("out/report.csv") is none
+    expect not has_folder("out")
   })
 }
 

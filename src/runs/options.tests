@@ -1,5 +1,5 @@
 // The command line: what is refused, and what a start means.
-import server/scenarios { CommandResult, read_file, run_command, write_file }
+import server/scenarios { CommandResult, read_file, read_file_bytes, run_command, write_file }
 import ../main { with_files }
 import ./archives/islands
 import ./archives/months
@@ -69,7 +69,8 @@ test "a run that can't be done properly writes nothing" with scenarios {
     expect coastline("{sea.options} in/sea", out: "in") == refusal("in isn't empty")
     expect coastline("--margin -1 sea").exit_code == 2
     expect coastline("{sea.options} --start 361 sea").exit_code == 2
-    expect read_file("out/report.csv") is none and read_file("in/report.csv") is none
+    expect not has_folder("out") and not has_folder("in/grids")
+    expect read_file("in/report.csv") is none and read_file_bytes("in/sea") == sea.file
   })
 }
 
@@ -84,4 +85,34 @@ test "a start near a cell's middle begins with that cell, and any other at an ed
     expect coastline("--margin 0.002 --start 11.25 feb mar", out: "edge")
       == CommandResult { stdout: "{islands.feb_restored}mar: {islands.backward_restored}" }
   })
+}
+
+test "a start may be west of 0°" with scenarios {
+  with_files(islands.files, () => {
+    write_file("flat", "@0".repeat(24))
+    write_file("west", "V0^0X0M0Q0R0I0B0<0@0F0M0T0P0H060>0F0I0S0:03060>0")
+    expect coastline("--margin 0 --start -90 flat west") == CommandResult {
+      exit_code: 1,
+      stdout: """
+        flat: undecided: 1971.txt (southward, eastward from 270E) is only 0.000000 ahead of 1971.txt (northward, eastward from 270E)
+        west: restored: 1971.txt (northward, westward from 270E) leads by 0.007790
+
+        """,
+    }
+  })
+}
+
+test "starts with only land between them are one reading, under the first" with scenarios {
+  with_files(
+    [
+      ("masks/1971", "..##....\n..##....\n.###....\n#.##...#\n"),
+      ("strait", "S0I0>06030:0T0M0F0>060?0Z0Q0F0@0<0^0V0J0E0"),
+    ],
+    () => {
+      expect coastline("--margin 0.002 --start 135 --start 90 --start 180 strait")
+        == CommandResult {
+          stdout: "strait: restored: 1971 (southward, eastward from 135E) leads by 0.003128\n",
+        }
+    },
+  )
 }
