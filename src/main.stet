@@ -1,17 +1,15 @@
-// coastline --masks FOLDER --margin DEGREES --out FOLDER [--start LONGITUDE]...
-//   [--missing VALUE]... [--end-mark VALUE] [--max-score DEGREES] [--max-step DEGREES]
-//   [--salvage PERCENT] FILE...
+// The run: it examines each file in turn, saves its results, and ends with the report.
 import cli
 import error
 import io
 import printf
 import system
-import ./masks { Mask }
-import ./outcomes { Outcome, Limit, Search }
-import ./readings { Margin }
+import ./mask_folder
+import ./masks
+import ./options { Options }
+import ./outcomes { Outcome, Search }
 import ./reports { Report }
-import ./salvage { Partial, Threshold }
-import ./scanning { Longitude }
+import ./salvage { Partial }
 
 // None of the user's files is ever changed or removed. The only way to write is to save under a new
 // name, and all that's removed is what a failed save left, and the list for a partial grid that
@@ -37,7 +35,7 @@ claim before Search.examine(search, _) {
       and search.max_score == options.max_score
       and search.max_step == options.max_step
       and search.salvage == options.salvage
-      and any load_masks(folder) returned known {
+      and any mask_folder.load(folder) returned known {
         folder == options.masks.path() and search.known == masks.without_copies(known)
       }
   }
@@ -46,7 +44,7 @@ claim before Search.examine(search, _) {
 // It's only ever dismissed as too big for those same masks, with that end mark.
 claim before Search.dismiss(search, _, _) {
   any cli.read<Options>(_, _, _, _, _) returned options {
-    search.end_mark == options.end_mark and any load_masks(folder) returned known {
+    search.end_mark == options.end_mark and any mask_folder.load(folder) returned known {
       folder == options.masks.path() and search.known == masks.without_copies(known)
     }
   }
@@ -63,35 +61,6 @@ claim before restore_all(files, _, _) {
 claim never uses io.save_new except [try_save, save_report]
 claim never uses try_save except [restore_file]
 claim never uses withdraw_list except [save_partial]
-
-type Files = List<cli.File> where it.size > 0
-
-// Restores ocean-only temperature grids, working out each file's mask and scanning order.
-data Options {
-  files: Files,
-  masks: cli.File,          // the known coastline masks, one in each file
-  margin: Margin,           // leave a file undecided if its best two scores are this close
-  out: cli.File,            // where to write, which must be new or empty
-  starts: List<Longitude>,  // a known starting longitude, in degrees east (default: every column)
-  missing: List<i16>,       // a stored number that means "not measured", such as -999
-  end_mark: i16?,           // a stored number that some files have after their last value
-  max_score: Limit?,        // leave a file undecided if its best score is above this
-  max_step: Limit?,         // leave a file undecided if its best reading has a step above this
-  salvage: Threshold?,      // keep what a file's close readings agree on, if it's this much of it
-}
-
-Options is cli.Cli {
-  files as "FILE",
-  masks as "--masks FOLDER",
-  margin as "--margin DEGREES",
-  out as "--out FOLDER",
-  starts as "--start LONGITUDE",
-  missing as "--missing VALUE",
-  end_mark as "--end-mark VALUE",
-  max_score as "--max-score DEGREES",
-  max_step as "--max-step DEGREES",
-  salvage as "--salvage PERCENT"
-}
 
 const trouble: u8 = 2
 const chunk_size = 65_536
@@ -114,7 +83,7 @@ fn run(options: Options) -> u8 {
 
   check_names(options.files)
   search = Search {
-    known: masks.without_copies(load_masks(options.masks.path())),
+    known: masks.without_copies(mask_folder.load(options.masks.path())),
     starts: options.starts,
     margin: options.margin,
     missing: options.missing,
@@ -482,42 +451,6 @@ fn exit_code(outcome: Outcome) -> u8 {
     :disputed(_, _, :old_reader_differs | :unsaved) => trouble
   }
 }
-
-// A bad mask stops the run, since without it a wrong one could win unopposed.
-fn load_masks(folder: Path) -> List<Mask> {
-  // No mask is left out, and each is parsed from the file that it's named after.
-  claim if succeeds {
-    any io.list_names(listed) returned found {
-      listed == folder
-        and result.map(mask => mask.name) == found.filter(name => not name.starts_with("."))
-    }
-  }
-
-  claim if succeeds {
-    every mask in result {
-      any Mask.parse(_, _) returned parsed { parsed == mask }
-    }
-  }
-
-  claim before Mask.parse(name, text) {
-    last io.read_text(path, _) returned found and path == mask_path(folder, name) and text == found
-  }
-
-  var known = List<Mask>()
-  names = io.list_names(folder)
-  for at, name in names {
-    invariant known.map(mask => mask.name) == names[..at].filter(done => not done.starts_with("."))
-
-    if name.starts_with(".") { continue }
-    text = io.read_text(mask_path(folder, name))
-    known.push(Mask.parse(name, text) catch e { fail error.other("mask {name}: {e}") })
-  }
-
-  if known.is_empty() { fail error.other("the --masks folder has no masks") }
-  known
-}
-
-fn mask_path(folder: Path, name: Str) -> Path { "{folder}/{name}" }
 
 // A grid is named after its file, so two files with one name would need the same grid.
 fn check_names(files: [cli.File]) {
