@@ -5,7 +5,7 @@ limits src/main.stet
   may read args
   may edit $--out
   only src/main may use files except files.read
-  only src/main, src/mask_folder may use files.read
-  only src/main may use src/mask_folder.stet
+  only src/main, src/inputs, src/mask_folder may use files.read
+  only src/main may use src/inputs.stet, src/mask_folder.stet
 
 foreign src/old_reader sandboxed

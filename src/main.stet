@@ -4,6 +4,7 @@ import error
 import io
 import printf
 import system
+import ./inputs
 import ./mask_folder
 import ./masks
 import ./options { Options }
@@ -63,7 +64,6 @@ claim never uses try_save except [restore_file]
 claim never uses withdraw_list except [save_partial]
 
 const trouble: u8 = 2
-const chunk_size = 65_536
 
 fn main() -> u8 {
   // Options that can be read always lead to a run, and its exit code is the program's.
@@ -160,13 +160,13 @@ fn restore_all(files: [cli.File], search: Search, out: Path) -> u8 {
 
 fn restore_file(file: cli.File, search: Search, out: Path) -> Outcome {
   // The outcome is what `examine` made of this file's bytes, or `dismiss` of its size and its end.
-  claim before read_input(path, _) { path == file.path() }
+  claim before inputs.read(path, _) { path == file.path() }
   claim before Search.examine(_, contents) {
-    last read_input(_, _) returned :whole(bytes) and contents == bytes
+    last inputs.read(_, _) returned :whole(bytes) and contents == bytes
   }
 
   claim before Search.dismiss(_, size, end) {
-    last read_input(_, _) returned :oversized(found, bytes) and size == found and end == bytes
+    last inputs.read(_, _) returned :oversized(found, bytes) and size == found and end == bytes
   }
 
   // However big the file is, no more of it is read whole than some mask could use.
@@ -175,7 +175,7 @@ fn restore_file(file: cli.File, search: Search, out: Path) -> Outcome {
 
   claim if succeeds {
     match result {
-      :unreadable(_) => read_input failed _
+      :unreadable(_) => inputs.read failed _
       :unsaved(two) => try_save returned false
         and last Search.examine(_, _) returned :restored(found, _)
         and found == two
@@ -207,7 +207,7 @@ fn restore_file(file: cli.File, search: Search, out: Path) -> Outcome {
     io.remove failed _ and (save_partial never called or save_partial failed _)
   }
 
-  input = read_input(file.path(), search.max_bytes()) catch e {
+  input = inputs.read(file.path(), search.max_bytes()) catch e {
     return :unreadable("{e.unquoted()}")
   }
 
@@ -228,99 +228,6 @@ fn restore_file(file: cli.File, search: Search, out: Path) -> Outcome {
       :disputed(two, close, :unsaved)
     }
     else => outcome
-  }
-}
-
-// Of a file that's too big for every mask, only its size and its last two bytes are kept.
-type Input = whole(List<u8>) | oversized(size: Size, end: List<u8>)
-
-fn read_input(path: Path, max_bytes: Int) -> Input {
-  proved require max_bytes >= 2
-  claim before io.read(from, limit) { from == path and limit == max_bytes }
-  claim before skim(from, limit) { from == path and limit == max_bytes }
-  claim if succeeds {
-    result.is_split_at(max_bytes)
-      and ((last io.read(_, _) returned bytes and result == :whole(bytes))
-        or (last skim(_, _) returned input and result == input))
-  }
-
-  claim if fails {
-    io.stat failed _ or skim failed _ or any io.read(_, _) failed e { e.reason is not :too_large }
-  }
-
-  // A pipe can't be read twice, so it isn't tried whole first.
-  if io.stat(path)?.kind != :file { return skim(path, max_bytes) }
-  contents = io.read(path, max_bytes) catch io.Error { reason: :too_large, .. } {
-    return skim(path, max_bytes)
-  }
-
-  :whole(contents)
-}
-
-// Reads a file that may be of any size, and never holds much more of it than `max_bytes`.
-fn skim(path: Path, max_bytes: Int) -> Input {
-  proved require max_bytes >= 2
-  claim never uses files except [files.read]
-  claim if succeeds { result.is_split_at(max_bytes) }
-  claim every contents: List<u8> {
-    if succeeds and io.holds(path.display(), contents) { result.is_from(contents) }
-  }
-
-  // Only a device is ever refused for its size.
-  claim if fails {
-    io.open failed _
-      or io.File.stat failed _
-      or io.File.size failed _
-      or io.File.read_exact failed _
-      or io.File.read_at failed _
-      or any io.File.stat(_) returned found { found.kind is :char_device }
-  }
-
-  file = io.open(path)
-  kind = file.stat().kind
-  if kind is :file {
-    size = file.size()
-    if size > max_bytes and file.read_exact(size - 2, 2) is some(end) {
-      return :oversized(size, end)
-    }
-  }
-
-  // The size of anything else is only known once it has all been read.
-  var kept = List<u8>(), chunk = List.filled(chunk_size, u8(0)), seen: Size = 0
-  loop {
-    invariant chunk.size == chunk_size and kept.size == if seen > max_bytes { 2 } else { seen }
-    invariant every contents: List<u8> {
-      if io.holds(path.display(), contents) {
-        seen <= contents.size and kept == contents[seen - kept.size..seen]
-      }
-    }
-
-    count = file.read_at(seen, edit chunk)
-    kept.extend(chunk[..count])
-    seen += count
-    if seen > max_bytes {
-      // A device such as /dev/zero never ends, and would hold up the other files for ever.
-      if kind is :char_device { fail file.error(:too_large) }
-      kept = kept.split_off(kept.size - 2)
-    }
-
-    if count < chunk_size { break }
-  }
-
-  if seen > max_bytes { :oversized(seen, kept) } else { :whole(kept) }
-}
-
-spec fn Input.is_split_at(self, max_bytes: Int) -> Bool {
-  match self {
-    :whole(contents) => contents.size <= max_bytes
-    :oversized(size, end) => size > max_bytes and end.size == 2
-  }
-}
-
-spec fn Input.is_from(self, contents: [u8]) -> Bool {
-  match self {
-    :whole(bytes) => bytes == contents
-    :oversized(size, end) => size == contents.size and size >= 2 and end == contents[size - 2..]
   }
 }
 
