@@ -4,8 +4,8 @@ stet 55 sha384:26ddffcae810c9e652173bd82c143449b901fbec22662ef3d37be99e9c436ea6b
 limits src/main.stet
   may read args
   may edit $--out
-  only src/main may use files except files.read
-  only src/main, src/inputs, src/mask_folder may use files.read
-  only src/main may use src/inputs.stet, src/mask_folder.stet
+  only src/results may use files except files.read
+  only src/inputs, src/mask_folder, src/results may use files.read
+  only src/main may use src/inputs.stet, src/mask_folder.stet, src/results.stet
 
 foreign src/old_reader sandboxed

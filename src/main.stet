@@ -10,7 +10,7 @@ import ./masks
 import ./options { Options }
 import ./outcomes { Outcome, Search }
 import ./reports { Report }
-import ./salvage { Partial }
+import ./results
 
 // None of the user's files is ever changed or removed. The only way to write is to save under a new
 // name, and all that's removed is what a failed save left, and the list for a partial grid that
@@ -24,7 +24,7 @@ claim never uses files except [
   io.sync_parent,
 ]
 
-claim never uses io.remove except [try_save, withdraw_list]
+claim never uses io.remove except [results.try_save, results.withdraw_list]
 
 // A file is only ever examined with the masks and options that the user gave.
 claim before Search.examine(search, _) {
@@ -59,9 +59,9 @@ claim before restore_all(files, _, _) {
 }
 
 // Nothing is saved but the files' results and the report.
-claim never uses io.save_new except [try_save, save_report]
-claim never uses try_save except [restore_file]
-claim never uses withdraw_list except [save_partial]
+claim never uses io.save_new except [results.try_save, results.save_report]
+claim never uses results.try_save except [restore_file]
+claim never uses results.withdraw_list except [results.save_partial]
 
 const trouble: u8 = 2
 
@@ -93,11 +93,8 @@ fn run(options: Options) -> u8 {
     salvage: options.salvage,
   }
 
-  // An earlier run's grid could pass for this run's, even if its file is now undecided.
   out = options.out.path()
-  io.make_folders(out)
-  _lock = io.lock("{out}/")
-  if not io.list_names(out).is_empty() { fail error.other("{options.out} isn't empty") }
+  _lock = results.take_folder(out) else fail error.other("{options.out} isn't empty")
   restore_all(options.files, search, out)
 }
 
@@ -111,24 +108,22 @@ fn restore_all(files: [cli.File], search: Search, out: Path) -> u8 {
   }
 
   claim before restore_file(file, _, _) { files.get(restore_file.calls.size) == file }
-  claim before save_report(_, _, _) { Report.add.calls.size == files.size }
-  claim before save_report(_, _, with_rivals) { with_rivals == (search.salvage is not none) }
+  claim before results.save_report(_, _, _) { Report.add.calls.size == files.size }
+  claim before results.save_report(_, _, with_rivals) {
+    with_rivals == (search.salvage is not none)
+  }
 
   // The report that's saved is the one that they were all added to.
-  claim before save_report(saved, _, _) {
+  claim before results.save_report(saved, _, _) {
     Report.new.calls.size == 1
       and (files.is_empty()
         or last Report.add(filled, _, _, _) returned _ and identical(saved, filled))
   }
 
-  claim if succeeds { save_report returned _ }
+  claim if succeeds { results.save_report returned _ }
 
   // No file's trouble ends the run, unless it leaves a grid that would belie the report.
-  claim if fails {
-    (io.make_folders failed _ and restore_file never called)
-      or save_report failed _
-      or restore_file failed _
-  }
+  claim if fails { results.save_report failed _ or restore_file failed _ }
 
   // The exit code is 0 only if every file was restored, and 2 if one couldn't be read or saved, or
   // the old reader differed.
@@ -143,7 +138,6 @@ fn restore_all(files: [cli.File], search: Search, out: Path) -> u8 {
     }
   }
 
-  io.make_folders("{out}/grids")
   var report = Report.new(), worst: u8 = 0
   for file in files {
     name = base_name(file)
@@ -154,7 +148,7 @@ fn restore_all(files: [cli.File], search: Search, out: Path) -> u8 {
     Console.print(printf.replace_control_chars(summary))
   }
 
-  save_report(report, out, with_rivals: search.salvage is not none)
+  results.save_report(report, out, with_rivals: search.salvage is not none)
   worst
 }
 
@@ -176,10 +170,10 @@ fn restore_file(file: cli.File, search: Search, out: Path) -> Outcome {
   claim if succeeds {
     match result {
       :unreadable(_) => inputs.read failed _
-      :unsaved(two) => try_save returned false
+      :unsaved(two) => results.try_save returned :unsaved
         and last Search.examine(_, _) returned :restored(found, _)
         and found == two
-      :disputed(two, close, :unsaved) => save_partial returned false
+      :disputed(two, close, :unsaved) => results.save_partial returned :unsaved
         and last Search.examine(_, _) returned :disputed(found, rivals, :salvaged(_, _))
         and found == two
         and rivals == close
@@ -189,22 +183,27 @@ fn restore_file(file: cli.File, search: Search, out: Path) -> Outcome {
   }
 
   // A file is only restored or salvaged once its results are saved, and nothing else is saved.
-  claim before try_save(path, text) {
+  claim before results.try_save(path, text) {
     last Search.examine(_, _) returned outcome and match outcome {
-      :restored(_, grid) => path == grid_path(file, out) and text == reports.grid_csv(grid)
-      :disputed(_, _, :salvaged(_, partial)) => (path == list_path(file, out)
+      :restored(_, grid) =>
+        path == results.grid_path(base_name(file), out) and text == reports.grid_csv(grid)
+      :disputed(_, _, :salvaged(_, partial)) => (path == results.list_path(base_name(file), out)
           and text == reports.doubtful_csv(partial))
-        or (path == partial_path(file, out) and text == reports.partial_csv(partial))
+        or (path == results.partial_path(base_name(file), out)
+          and text == reports.partial_csv(partial))
       else => false
     }
   }
 
-  claim if succeeds and result is :restored(_, _) { try_save returned true }
-  claim if succeeds and result is :disputed(_, _, :salvaged(_, _)) { save_partial returned true }
+  claim if succeeds and result is :restored(_, _) { results.try_save returned :saved }
+  claim if succeeds and result is :disputed(_, _, :salvaged(_, _)) {
+    results.save_partial returned :saved
+  }
 
   // It only fails if it has left a grid or a partial grid that can't be removed.
   claim if fails {
-    io.remove failed _ and (save_partial never called or save_partial failed _)
+    io.remove failed _
+      and (results.save_partial never called or results.save_partial returned :stuck(_))
   }
 
   input = inputs.read(file.path(), search.max_bytes()) catch e {
@@ -217,135 +216,22 @@ fn restore_file(file: cli.File, search: Search, out: Path) -> Outcome {
   }
 
   match outcome {
-    :restored(two, grid) => if try_save(grid_path(file, out), reports.grid_csv(grid)) {
-      outcome
-    } else {
-      :unsaved(two)
+    :restored(two, grid) => match results.save_grid(base_name(file), grid, out) {
+      :saved => outcome
+      :unsaved => :unsaved(two)
+      :stuck(cause) => fail cause
     }
-    :disputed(two, close, :salvaged(_, partial)) => if save_partial(file, partial, out) {
-      outcome
-    } else {
-      :disputed(two, close, :unsaved)
+    :disputed(two, close, :salvaged(_, partial)) => match results.save_partial(
+      base_name(file),
+      partial,
+      out,
+    ) {
+      :saved => outcome
+      :unsaved => :disputed(two, close, :unsaved)
+      :stuck(cause) => fail cause
     }
     else => outcome
   }
-}
-
-// Returns false if the partial grid or its list can't be saved. The list comes first and goes last,
-// so that the grid is never without it.
-fn save_partial(file: cli.File, partial: Partial, out: Path) -> Bool {
-  claim before try_save(path, text) {
-    (path == list_path(file, out) and text == reports.doubtful_csv(partial))
-      or (path == partial_path(file, out)
-        and text == reports.partial_csv(partial)
-        and try_save(list_path(file, out)) returned true)
-  }
-
-  // The only list that's withdrawn is the one that was just saved, when its grid couldn't be.
-  claim before withdraw_list(withdrawn, missing) {
-    withdrawn == list_path(file, out)
-      and missing == partial_path(file, out)
-      and try_save(withdrawn) returned true
-      and try_save(missing) returned false
-  }
-
-  claim if succeeds and result {
-    try_save(partial_path(file, out)) returned true and io.remove never called
-  }
-
-  claim if succeeds and not result {
-    io.make_folders failed _ or try_save failed _ or try_save returned false
-  }
-
-  claim if fails {
-    try_save(partial_path(file, out)) failed _ and io.remove failed _
-  }
-
-  list = list_path(file, out)
-  grid = partial_path(file, out)
-
-  // A list that's left by itself belies nothing, so its trouble never ends the run.
-  {
-    io.make_folders("{out}/doubtful")
-    io.make_folders("{out}/partial")
-    if not try_save(list, reports.doubtful_csv(partial)) { return false }
-  } catch e {
-    log_failure(e)
-    return false
-  }
-
-  if try_save(grid, reports.partial_csv(partial)) { return true }
-
-  withdraw_list(list, grid) catch e { log_failure(e) }
-  false
-}
-
-// Removes a list that has no partial grid.
-fn withdraw_list(list: Path, grid: Path) {
-  // Without the sync, a power cut could bring back a grid that was just removed.
-  claim before io.remove(removed, _) {
-    removed == list and io.exists(grid) returned false and io.sync_parent(grid) returned _
-  }
-
-  if io.exists(grid) { return }
-  io.sync_parent(grid)
-  io.remove(list)
-}
-
-// Returns false if the text can't be saved, once it has logged why and made sure that none is left.
-fn try_save(path: Path, text: Str) -> Bool {
-  claim before io.save_new(saved, bytes, _) { saved == path and bytes == text }
-  claim if succeeds { result == io.save_new returned _ }
-  claim if succeeds and not result { io.exists failed _ or io.save_new failed _ }
-
-  // Only that name is removed, and only if nothing had that name before the save failed.
-  claim before io.remove(removed, _) {
-    removed == path and io.exists(path) returned false and io.save_new failed _
-  }
-
-  var was_free = false
-  {
-    was_free = not io.exists(path)
-    io.save_new(path, text)
-  } catch e {
-    log_failure(e)
-
-    // A disk can fail after the text has its name. But if the disk ignores case, a name that was
-    // already taken is another file's result.
-    if was_free and e.reason is not :exists {
-      io.remove(path) catch stuck {
-        if io.exists(path) { fail stuck }
-      }
-    }
-
-    return false
-  }
-
-  true
-}
-
-fn log_failure(failure: io.Error) { Log.line("coastline: {system.unquoted_line("{failure}")}") }
-
-fn grid_path(file: cli.File, out: Path) -> Path { "{out}/grids/{base_name(file)}.csv" }
-fn partial_path(file: cli.File, out: Path) -> Path { "{out}/partial/{base_name(file)}.csv" }
-fn list_path(file: cli.File, out: Path) -> Path { "{out}/doubtful/{base_name(file)}.csv" }
-
-// The report comes last, so a folder that has one is complete.
-fn save_report(take report: Report, out: Path, with_rivals: Bool) {
-  // This report's lists are saved, and the full one last.
-  claim before Report.finish(finished) { identical(finished, report) }
-  claim if succeeds {
-    last Report.finish(_) returned (all, undecided, rivals)
-      and io.save_new(_, undecided) returned _
-      and (not with_rivals or io.save_new(_, rivals) returned _)
-      and last io.save_new(_, text, _) returned _
-      and text == all
-  }
-
-  (all, undecided, rivals) = report.finish()
-  io.save_new("{out}/undecided.csv", undecided)
-  if with_rivals { io.save_new("{out}/rivals.csv", rivals) }
-  io.save_new("{out}/report.csv", all)
 }
 
 fn exit_code(outcome: Outcome) -> u8 {
