@@ -238,7 +238,7 @@ fn exit_code(outcome: Outcome) -> u8 {
   match outcome {
     :restored(_, _) => 0
     :too_rough(_) | :too_steep(_, _) | :too_close(_) | :too_few_steps(_) | :no_mask_fits(_) => 1
-    :odd_size | :unclear_end | :fits_only_with_end_mark => 1
+    :bad_end(_) => 1
     :disputed(_, _, :too_few_steps | :shapes_differ | :too_little_agreed(_) | :salvaged(_, _)) => 1
     :old_reader_differs(_) | :unreadable(_) | :unsaved(_) => trouble
     :disputed(_, _, :old_reader_differs | :unsaved) => trouble

@@ -29,15 +29,13 @@ pub type Outcome =
   | disputed(BestTwo, close: List<Reading>, Ending)
   | too_few_steps(BestTwo)
   | no_mask_fits(value_count: Int)
-  | odd_size
-  | unclear_end
-  | fits_only_with_end_mark
+  | bad_end(BadEnd)
   | old_reader_differs(BestTwo)
   | unreadable(reason: Text)
   | unsaved(BestTwo)
 
-// What a file's last number is taken for.
-type LastNumber = value | end_mark | either | end_mark_in_cell
+// Why it isn't known where a file's values end.
+pub type BadEnd = odd_size | fits_both_ways | fits_only_with_end_mark
 
 pub fn Search.examine(self, contents: [u8]) -> Outcome {
   spec stored = @values_in(contents)
@@ -122,14 +120,14 @@ pub fn Search.examine(self, contents: [u8]) -> Outcome {
 
   // If a mask has a cell for each of the file's numbers, no grid is ever made without the last.
   claim if result is :restored(_, grid) | :disputed(_, _, :salvaged(_, Partial { best: grid, .. }))
-      and @fits(contents.size / 2) {
+      and @is_ocean_count(contents.size / 2) {
     is_permutation(ocean_values(grid.cells), numbers_in(contents))
   }
 
   // If the last could be an end mark on some mask, no grid is ever made with it.
   claim if result is :restored(_, grid) | :disputed(_, _, :salvaged(_, Partial { best: grid, .. }))
       and @ends_in_mark(contents)
-      and @fits(contents.size / 2 - 1) {
+      and @is_ocean_count(contents.size / 2 - 1) {
     is_permutation(ocean_values(grid.cells), numbers_in(contents)[..contents.size / 2 - 1])
   }
 
@@ -142,14 +140,16 @@ pub fn Search.examine(self, contents: [u8]) -> Outcome {
   }
 
   // The readings that are reported are the best two, and no file is refused without its reason.
-  claim (result is :odd_size) == (contents.size % 2 == 1)
-  claim (result is :unclear_end)
-    == (@ends_in_mark(contents) and @fits(contents.size / 2) and @fits(contents.size / 2 - 1))
-  claim (result is :fits_only_with_end_mark)
+  claim (result is :bad_end(:odd_size)) == (contents.size % 2 == 1)
+  claim (result is :bad_end(:fits_both_ways))
+    == (@ends_in_mark(contents)
+      and @is_ocean_count(contents.size / 2)
+      and @is_ocean_count(contents.size / 2 - 1))
+  claim (result is :bad_end(:fits_only_with_end_mark))
     == (@ends_in_mark(contents)
       and not @ends_in_marker(contents)
-      and @fits(contents.size / 2)
-      and not @fits(contents.size / 2 - 1))
+      and @is_ocean_count(contents.size / 2)
+      and not @is_ocean_count(contents.size / 2 - 1))
   claim match result {
     :restored(two, _) | :old_reader_differs(two) | :too_few_steps(two) =>
       @has_best(two, stored) and two.runner_up.score - two.best.score > @margin
@@ -163,7 +163,7 @@ pub fn Search.examine(self, contents: [u8]) -> Outcome {
       @has_best(two, stored) and two.runner_up.score - two.best.score <= @margin
     :no_mask_fits(count) => count == stored.size
       and every mask in @known { ocean_in(mask.is_ocean) != count }
-    :odd_size | :unclear_end | :fits_only_with_end_mark => true
+    :bad_end(_) => true
     :unreadable(_) | :unsaved(_) => false
   }
 
@@ -185,18 +185,12 @@ pub fn Search.examine(self, contents: [u8]) -> Outcome {
     steps.are_within(limit, @grid_of(two.best, stored), @missing)
   }
 
-  numbers = stored_numbers(contents) else return :odd_size
-  values = match @last_number(numbers) {
-    :value => numbers[..]
-    :end_mark => numbers[..numbers.size - 1]
-    :either => return :unclear_end
-    :end_mark_in_cell => return :fits_only_with_end_mark
-  }
-
+  value_count = @count_values(contents.size, contents.last_items(2)) catch e { return :bad_end(e) }
+  values = first_numbers(contents, value_count)
   match readings.choose(@known, @starts, values, @missing, @margin) {
     :no_mask_fits => :no_mask_fits(values.size)
-    :clear(two) | :too_close(two, _) if @is_over_limit(two.best.score) => :too_rough(two)
-    :clear(two) | :too_close(two, _) if @step_over_limit(two.best, values) is some(step) =>
+    :clear(two) | :too_close(two, _) if @is_over_max_score(two.best.score) => :too_rough(two)
+    :clear(two) | :too_close(two, _) if @step_over_max_step(two.best, values) is some(step) =>
       :too_steep(two, step)
     :too_close(two, close) => {
       threshold = @salvage else return :too_close(two)
@@ -230,28 +224,27 @@ pub fn Search.max_bytes(self) -> Int {
 pub fn Search.dismiss(self, size: Size, end: [u8]) -> Outcome {
   proved require end.size == 2 and size > 2
   proved require every mask in @known { 2 * (ocean_in(mask.is_ocean) + 1) < size }
-  claim if size % 2 == 1 { result is :odd_size } else { result is :no_mask_fits(_) }
+  claim if size % 2 == 1 { result is :bad_end(:odd_size) } else { result is :no_mask_fits(_) }
   claim every contents: List<u8> {
     if contents.size == size and contents[size - 2..] == end and result is :no_mask_fits(count) {
-      count == @values_in(contents).size and not @fits(count)
+      count == @values_in(contents).size and not @is_ocean_count(count)
     }
   }
 
-  if size % 2 == 1 { return :odd_size }
-  has_end_mark = @end_mark == i16.wrap(end.load_le16(0))
-  :no_mask_fits(size / 2 - Int(has_end_mark))
+  value_count = @count_values(size, end) catch e { return :bad_end(e) }
+  :no_mask_fits(value_count)
 }
 
 pub spec fn Search.has_best(self, two: BestTwo, stored: [i16]) -> Bool {
   two.are_best(@known, @starts, stored, @missing)
 }
 
-fn Search.is_over_limit(self, score: Degrees) -> Bool {
+fn Search.is_over_max_score(self, score: Degrees) -> Bool {
   @max_score is some(limit) and score > limit
 }
 
-// Returns the reading's steepest step, if that's over the user's limit.
-fn Search.step_over_limit(self, reading: Reading, stored: [i16]) -> Step? {
+// Returns the reading's steepest step, if that's over `--max-step`.
+fn Search.step_over_max_step(self, reading: Reading, stored: [i16]) -> Step? {
   proved require reading.fits(@known, stored)
 
   limit = try @max_step
@@ -265,14 +258,21 @@ fn Search.grid_of(self, reading: Reading, stored: [i16]) -> Grid {
   Grid.restore(@known[reading.mask], reading.order, stored)
 }
 
-// A file with no end mark can end in the same number, so it's never dropped if a mask fits with it.
-// But a file that has lost a value fits that way too, so it's only kept if it's a marker.
-fn Search.last_number(self, numbers: [i16]) -> LastNumber {
-  mark = @end_mark else return :value
-  if numbers.last() != mark { return :value }
-  if not @has_mask_for(numbers.size) { return :end_mark }
-  if @has_mask_for(numbers.size - 1) { return :either }
-  if @missing.has(mark) { :value } else { :end_mark_in_cell }
+// Returns how many of a file's numbers are values, given its size in bytes and its last two bytes.
+fn Search.count_values(self, size: Size, end: [u8]) -> Size {
+  proved require end.size == min(size, 2)
+
+  if size % 2 == 1 { fail BadEnd.odd_size }
+  count = size / 2
+  mark = @end_mark else return count
+  if count == 0 or number_at(end, 0) != mark { return count }
+
+  // A file with no end mark can end in the same number, so it's never dropped if a mask fits with
+  // it. But a file that has lost a value fits that way too, so it's only kept if it's a marker.
+  if not @has_mask_for(count) { return count - 1 }
+  if @has_mask_for(count - 1) { fail BadEnd.fits_both_ways }
+  if not @missing.has(mark) { fail BadEnd.fits_only_with_end_mark }
+  count
 }
 
 fn Search.has_mask_for(self, value_count: Int) -> Bool {
@@ -282,7 +282,7 @@ fn Search.has_mask_for(self, value_count: Int) -> Bool {
 // A last number that equals the end mark is left out, unless a mask has a cell for it.
 spec fn Search.values_in(self, contents: [u8]) -> [i16] {
   numbers = numbers_in(contents)
-  if @ends_in_mark(contents) and not @fits(numbers.size) {
+  if @ends_in_mark(contents) and not @is_ocean_count(numbers.size) {
     numbers[..numbers.size - 1]
   } else {
     numbers
@@ -302,7 +302,8 @@ pub spec fn Search.could_use(self, byte_count: Int) -> Bool {
   byte_count <= 2 or any mask in @known { byte_count <= 2 * (ocean_in(mask.is_ocean) + 1) }
 }
 
-spec fn Search.fits(self, count: Int) -> Bool {
+// Some mask has exactly this many ocean cells.
+spec fn Search.is_ocean_count(self, count: Int) -> Bool {
   any mask in @known { ocean_in(mask.is_ocean) == count }
 }
 
@@ -312,16 +313,14 @@ pub spec fn numbers_in(contents: [u8]) -> [i16] {
     .map(at => i16.wrap(Int(contents[2 * at]) + 256 * Int(contents[2 * at + 1])))
 }
 
-// Returns none if the file ends inside a number.
-fn stored_numbers(contents: [u8]) -> List<i16>? {
-  claim (result is none) == (contents.size % 2 == 1)
-  claim if result is some(numbers) { numbers == numbers_in(contents) }
-  claim if result is some(numbers) {
-    2 * numbers.size == contents.size and every at, number in numbers {
-      Int(number).floor_mod(65_536) == contents[2 * at] + 256 * Int(contents[2 * at + 1])
-    }
+fn first_numbers(contents: [u8], count: Size) -> List<i16> {
+  proved require 2 * count <= contents.size
+  claim result == numbers_in(contents)[..count]
+  claim result.size == count and every at, number in result {
+    Int(number).floor_mod(65_536) == contents[2 * at] + 256 * Int(contents[2 * at + 1])
   }
 
-  if contents.size % 2 != 0 { return none }
-  List.filled_by(contents.size / 2, at => i16.wrap(contents.load_le16(2 * at)))
+  List.filled_by(count, at => number_at(contents, at))
 }
+
+fn number_at(bytes: [u8], at: Int) -> i16 { i16.wrap(bytes.load_le16(2 * at)) }

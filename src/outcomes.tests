@@ -11,8 +11,8 @@ fn search(margin: Margin) -> Search {
   Search { known: [continents("early", 0)], starts: [], margin }
 }
 
-expect stored_numbers([0x34, 0x12, 0xff, 0xff, 0x00, 0x80]) == [0x1234, -1, -32_768]
-expect search(0).examine([1, 2, 3]) == :odd_size
+expect first_numbers([0x34, 0x12, 0xff, 0xff, 0x00, 0x80], 3) == [0x1234, -1, -32_768]
+expect search(0).examine([1, 2, 3]) == :bad_end(:odd_size)
 expect search(0).examine([]) == :no_mask_fits(0)
 
 test "a file is restored until the margin reaches its lead" {
@@ -132,8 +132,12 @@ test "a file with an end mark gets what a trimmed copy gets, unless a mask fits 
   untrimmed = plain.examine(contents)
   expect Search { ..plain, end_mark }.examine(contents) == match (trimmed, untrimmed) {
     (_, :no_mask_fits(_)) => trimmed
-    (:no_mask_fits(_), _) => if end_mark == 3 { untrimmed } else { :fits_only_with_end_mark }
-    else => :unclear_end
+    (:no_mask_fits(_), _) => if end_mark == 3 {
+      untrimmed
+    } else {
+      :bad_end(:fits_only_with_end_mark)
+    }
+    else => :bad_end(:fits_both_ways)
   }
 }
 

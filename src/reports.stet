@@ -32,8 +32,7 @@ pub fn Report.add(edit self, name: Str, outcome: Outcome, known: [Mask]) {
     :old_reader_differs(two) | :disputed(two, _, :old_reader_differs) => ("differs", two)
     :too_rough(two) | :too_steep(two, _) | :too_close(two) | :too_few_steps(two) => ("", two)
     :disputed(two, _, :too_few_steps | :shapes_differ | :too_little_agreed(_)) => ("", two)
-    :no_mask_fits(_) | :odd_size | :unclear_end | :fits_only_with_end_mark | :unreadable(_) =>
-      ("", none)
+    :no_mask_fits(_) | :bad_end(_) | :unreadable(_) => ("", none)
   }
 
   first_cells: List<Text> = [name, status(outcome), old_reader]
@@ -67,9 +66,10 @@ pub fn explain(outcome: Outcome, known: [Mask]) -> Text {
     :disputed(two, _, ending) => "{describe_gap(two, known)}; {describe_ending(ending)}"
     :too_few_steps(_) => "too few measured cells touch"
     :no_mask_fits(count) => "no mask has exactly {count.with_noun("ocean cell", "ocean cells")}"
-    :odd_size => "the file ends in the middle of a value"
-    :unclear_end => "its last number could be an end mark or a value, since masks fit both ways"
-    :fits_only_with_end_mark => "a mask fits only if its end mark is a value"
+    :bad_end(:odd_size) => "the file ends in the middle of a value"
+    :bad_end(:fits_both_ways) =>
+      "its last number could be an end mark or a value, since masks fit both ways"
+    :bad_end(:fits_only_with_end_mark) => "a mask fits only if its end mark is a value"
     :old_reader_differs(two) => "the old reader gives another grid for {describe(two.best, known)}"
     :unreadable(reason) => reason
     :unsaved(_) => "its grid can't be saved"

@@ -57,7 +57,7 @@ test "each file is reported, and listed as undecided unless it has a grid" {
   report.add("b", :too_close(two), known)
   report.add("c", :old_reader_differs(two), known)
   report.add("d,e", :no_mask_fits(7), known)
-  report.add("f", :odd_size, known)
+  report.add("f", :bad_end(:odd_size), known)
   (all, undecided, rivals) = report.finish()
   expect all.lines()[1..] == [
     "a,restored,same,new,southward,eastward,22.5,0.500000,old,northward,westward,180,0.750000",
