@@ -60,7 +60,8 @@ claim before restore_all(files, _, _) {
 
 // Nothing is saved but the files' results and the report.
 claim never uses io.save_new except [results.try_save, results.save_report]
-claim never uses results.try_save except [restore_file]
+claim never uses results.try_save except [results.save]
+claim never uses results.save except [restore_file]
 claim never uses results.withdraw_list except [results.save_partial]
 
 const trouble: u8 = 2
@@ -128,13 +129,13 @@ fn restore_all(files: [cli.File], search: Search, out: Path) -> u8 {
   // The exit code is 0 only if every file was restored, and 2 if one couldn't be read or saved, or
   // the old reader differed.
   claim if succeeds {
-    (result == 0) == every restore_file(_, _, _) returned outcome { outcome is :restored(_, _) }
+    (result == 0)
+      == every restore_file(_, _, _) returned outcome { outcome is :clear(_, :restored(_)) }
   }
 
   claim if succeeds {
     (result == 2) == any restore_file(_, _, _) returned outcome {
-      outcome is :old_reader_differs(_) | :unreadable(_) | :unsaved(_)
-        or outcome is :disputed(_, _, :old_reader_differs | :unsaved)
+      outcome is :unreadable(_) or outcome.claimed_ending() is some(:old_reader_differs | :unsaved)
     }
   }
 
@@ -168,43 +169,30 @@ fn restore_file(file: cli.File, search: Search, out: Path) -> Outcome {
   claim before Search.examine(_, contents) { search.could_use(contents.size) }
 
   claim if succeeds {
-    match result {
-      :unreadable(_) => inputs.read failed _
-      :unsaved(two) => results.try_save returned :unsaved
-        and last Search.examine(_, _) returned :restored(found, _)
-        and found == two
-      :disputed(two, close, :unsaved) => results.save_partial returned :unsaved
-        and last Search.examine(_, _) returned :disputed(found, rivals, :salvaged(_, _))
-        and found == two
-        and rivals == close
-      else => (last Search.examine(_, _) returned outcome and outcome == result)
+    if result is :unreadable(_) {
+      inputs.read failed _
+    } else if result.claimed_ending() is some(:unsaved) {
+      results.save returned :unsaved
+        and last Search.examine(_, _) returned found
+        and found.grid() is not none
+        and result.has_readings_of(found)
+    } else {
+      (last Search.examine(_, _) returned outcome and outcome == result)
         or (last Search.dismiss(_, _, _) returned reason and reason == result)
     }
   }
 
-  // A file is only restored or salvaged once its results are saved, and nothing else is saved.
-  claim before results.try_save(path, text) {
-    last Search.examine(_, _) returned outcome and match outcome {
-      :restored(_, grid) =>
-        path == results.grid_path(base_name(file), out) and text == reports.grid_csv(grid)
-      :disputed(_, _, :salvaged(_, partial)) => (path == results.list_path(base_name(file), out)
-          and text == reports.doubtful_csv(partial))
-        or (path == results.partial_path(base_name(file), out)
-          and text == reports.partial_csv(partial))
-      else => false
-    }
-  }
-
-  claim if succeeds and result is :restored(_, _) { results.try_save returned :saved }
-  claim if succeeds and result is :disputed(_, _, :salvaged(_, _)) {
-    results.save_partial returned :saved
+  // A file is only restored or salvaged once its own results are saved, and nothing else is saved.
+  claim if succeeds and result.grid() is not none { results.save returned :saved }
+  claim before results.save(name, ending, folder) {
+    last Search.examine(_, _) returned outcome
+      and outcome.claimed_ending() == ending
+      and name == base_name(file)
+      and folder == out
   }
 
   // It only fails if it has left a grid or a partial grid that can't be removed.
-  claim if fails {
-    io.remove failed _
-      and (results.save_partial never called or results.save_partial returned :stuck(_))
-  }
+  claim if fails { results.save returned :stuck(_) }
 
   input = inputs.read(file.path(), search.max_bytes()) catch e {
     return :unreadable("{e.unquoted()}")
@@ -215,33 +203,20 @@ fn restore_file(file: cli.File, search: Search, out: Path) -> Outcome {
     :oversized(size, end) => search.dismiss(size, end)
   }
 
-  match outcome {
-    :restored(two, grid) => match results.save_grid(base_name(file), grid, out) {
-      :saved => outcome
-      :unsaved => :unsaved(two)
-      :stuck(cause) => fail cause
-    }
-    :disputed(two, close, :salvaged(_, partial)) => match results.save_partial(
-      base_name(file),
-      partial,
-      out,
-    ) {
-      :saved => outcome
-      :unsaved => :disputed(two, close, :unsaved)
-      :stuck(cause) => fail cause
-    }
-    else => outcome
+  ending = outcome.ending() else return outcome
+  match results.save(base_name(file), ending, out) {
+    :saved => outcome
+    :unsaved => outcome.as_unsaved()
+    :stuck(cause) => fail cause
   }
 }
 
 fn exit_code(outcome: Outcome) -> u8 {
-  match outcome {
-    :restored(_, _) => 0
-    :too_rough(_) | :too_steep(_, _) | :too_close(_) | :too_few_steps(_) | :no_mask_fits(_) => 1
-    :bad_end(_) => 1
-    :disputed(_, _, :too_few_steps | :shapes_differ | :too_little_agreed(_) | :salvaged(_, _)) => 1
-    :old_reader_differs(_) | :unreadable(_) | :unsaved(_) => trouble
-    :disputed(_, _, :old_reader_differs | :unsaved) => trouble
+  match outcome.ending() {
+    some(:restored(_)) => 0
+    some(:salvaged(_, _) | :too_few_steps | :shapes_differ | :too_little_agreed(_)) => 1
+    some(:old_reader_differs | :unsaved) => trouble
+    none => if outcome is :unreadable(_) { trouble } else { 1 }
   }
 }
 

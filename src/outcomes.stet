@@ -2,7 +2,7 @@
 import ./grids { Grid }
 import ./masks { Mask, ocean_in, ocean_values }
 import ./readings { BestTwo, Margin, Origin, Reading }
-import ./salvage { Ending, Partial, Threshold }
+import ./salvage { Partial, Share, Threshold }
 import ./scanning { Longitude, is_only_grid }
 import ./smoothness { Degrees, grid_score }
 import ./steps { Step }
@@ -20,29 +20,84 @@ pub data Search {
   salvage: Threshold? = none,
 }
 
-// A file that's too close to decide is disputed if the user asked to salvage it.
+// The first two are for a file whose best reading is within the user's limits. One that's too close
+// to decide only has an ending with `--salvage`.
 pub type Outcome =
-  | restored(BestTwo, Grid)
+  | clear(BestTwo, ClearEnding)
+  | too_close(BestTwo, close: List<Reading>, SalvageEnding?)
   | too_rough(BestTwo)
   | too_steep(BestTwo, Step)
-  | too_close(BestTwo)
-  | disputed(BestTwo, close: List<Reading>, Ending)
-  | too_few_steps(BestTwo)
   | no_mask_fits(value_count: Int)
   | bad_end(BadEnd)
-  | old_reader_differs(BestTwo)
   | unreadable(reason: Text)
-  | unsaved(BestTwo)
+
+// What came of trying to make a grid, or a partial grid, from a file's best reading.
+pub type Ending =
+  | restored(Grid)
+  | salvaged(Share, Partial)
+  | too_few_steps
+  | shapes_differ
+  | too_little_agreed(Share)
+  | old_reader_differs
+  | unsaved
+
+type ClearEnding = Ending where it is :restored(_) | :too_few_steps | :old_reader_differs | :unsaved
+pub type SalvageEnding = Ending where it is not :restored(_)
 
 // Why it isn't known where a file's values end.
 pub type BadEnd = odd_size | fits_both_ways | fits_only_with_end_mark
+
+pub fn Outcome.ending(self) -> read Ending? {
+  match self {
+    :clear(_, ending) => ending
+    :too_close(_, _, some(ending)) => ending
+    else => none
+  }
+}
+
+// Returns the outcome for the same readings, once their grid couldn't be saved.
+pub fn Outcome.as_unsaved(self) -> Outcome {
+  match self {
+    :clear(two, _) => :clear(two, :unsaved)
+    :too_close(two, close, some(_)) => :too_close(two, close, :unsaved)
+    else => panic("only a file that has an ending has anything to save")
+  }
+}
+
+// Claims use this in place of `ending`, so that a slip in one can't hide in both.
+pub spec fn Outcome.claimed_ending(self) -> Ending? {
+  match self {
+    :clear(_, ending) => ending
+    :too_close(_, _, ending) => ending
+    else => none
+  }
+}
+
+// The restored grid, or the whole of the best reading's grid that a partial grid is made from.
+pub spec fn Outcome.grid(self) -> Grid? {
+  match @claimed_ending() {
+    some(:restored(grid)) => grid
+    some(:salvaged(_, partial)) => partial.best
+    else => none
+  }
+}
+
+// They're the same verdict on the same readings, whatever their endings are.
+pub spec fn Outcome.has_readings_of(self, other: Outcome) -> Bool {
+  match (self, other) {
+    (:clear(two, _), :clear(other_two, _)) => two == other_two
+    (:too_close(two, close, _), :too_close(other_two, other_close, _)) =>
+      two == other_two and close == other_close
+    else => false
+  }
+}
 
 pub fn Search.examine(self, contents: [u8]) -> Outcome {
   spec stored = @values_in(contents)
 
   // Whoever gets a grid gets all of the file's values, on a mask that fits, each in the cell that
   // the reported order puts it in. The reported score is that grid's.
-  claim if result is :restored(two, grid) {
+  claim if result is :clear(two, :restored(grid)) {
     mask = @known[two.best.mask]
     two.best.fits(@known, stored)
       and is_permutation(ocean_values(grid.cells), stored)
@@ -54,7 +109,7 @@ pub fn Search.examine(self, contents: [u8]) -> Outcome {
 
   // If the file could have come from another mask, order or grid, that one is rougher by more than
   // the margin.
-  claim if result is :restored(two, grid) {
+  claim if result is :clear(two, :restored(grid)) {
     every origin: Origin {
       if origin.explains(@known, @starts, stored)
           and grid_score(@known[origin.mask], origin.cells, @missing).degrees
@@ -65,33 +120,34 @@ pub fn Search.examine(self, contents: [u8]) -> Outcome {
   }
 
   // No grid is rougher than the user's limit.
-  claim if result is :restored(two, grid) and @max_score is some(limit) {
+  claim if result is :clear(two, :restored(grid)) and @max_score is some(limit) {
     grid_score(@known[two.best.mask], grid.cells, @missing).degrees <= limit
   }
 
   // No grid or partial grid comes from a reading that has a step over the user's limit.
-  claim if result is :restored(_, grid) | :disputed(_, _, :salvaged(_, Partial { best: grid, .. }))
+  claim if result is :clear(_, :restored(grid))
+        | :too_close(_, _, some(:salvaged(_, Partial { best: grid, .. })))
       and @max_step is some(limit) {
     steps.are_within(limit, grid, @missing)
   }
 
   // No grid wins just because its markers left nothing to score.
-  claim if result is :restored(two, grid) {
+  claim if result is :clear(two, :restored(grid)) {
     grid_score(@known[two.best.mask], grid.cells, @missing).has_steps
   }
 
-  claim if result is :too_few_steps(two) { not two.best.has_steps }
+  claim if result is :clear(two, :too_few_steps) { not two.best.has_steps }
 
   // The old reader gave that very grid for the winning mask and order.
-  claim if result is :restored(two, grid) {
+  claim if result is :clear(two, :restored(grid)) {
     grid.is_confirmed(@known[two.best.mask], two.best.order, stored)
   }
 
-  claim if result is :old_reader_differs(_) { Grid.matches_old_reader returned false }
+  claim if result is :clear(_, :old_reader_differs) { Grid.matches_old_reader returned false }
 
   // `--salvage` only ever touches a file that's too close to decide, and lists its close readings.
-  claim if result is :too_close(_) { @salvage is none }
-  claim if result is :disputed(two, close, ending) {
+  claim if result is :too_close(_, _, none) { @salvage is none }
+  claim if result is :too_close(two, close, some(ending)) {
     @salvage is some(threshold)
       and salvage.attempt(close, @known, stored, @missing, threshold) returned ending
       and two.head(close)
@@ -100,7 +156,7 @@ pub fn Search.examine(self, contents: [u8]) -> Outcome {
 
   // Whatever a partial grid shows in a cell is there in every grid that the file could have come
   // from, and that scores within the margin.
-  claim if result is :disputed(two, _, :salvaged(_, partial)) {
+  claim if result is :too_close(two, _, some(:salvaged(_, partial))) {
     every origin: Origin {
       if origin.explains(@known, @starts, stored)
           and grid_score(@known[origin.mask], origin.cells, @missing).degrees
@@ -111,7 +167,7 @@ pub fn Search.examine(self, contents: [u8]) -> Outcome {
   }
 
   // With its doubtful cells, it has all of the file's values, and is the old reader's grid.
-  claim if result is :disputed(two, _, :salvaged(_, partial)) {
+  claim if result is :too_close(two, _, some(:salvaged(_, partial))) {
     is_permutation(ocean_values(partial.best.cells), stored)
       and @known[two.best.mask].outlines(partial.best.cells)
       and two.best.order.scan(partial.best.cells, @known[two.best.mask].width) == stored
@@ -119,13 +175,15 @@ pub fn Search.examine(self, contents: [u8]) -> Outcome {
   }
 
   // If a mask has a cell for each of the file's numbers, no grid is ever made without the last.
-  claim if result is :restored(_, grid) | :disputed(_, _, :salvaged(_, Partial { best: grid, .. }))
+  claim if result is :clear(_, :restored(grid))
+        | :too_close(_, _, some(:salvaged(_, Partial { best: grid, .. })))
       and @is_ocean_count(contents.size / 2) {
     is_permutation(ocean_values(grid.cells), numbers_in(contents))
   }
 
   // If the last could be an end mark on some mask, no grid is ever made with it.
-  claim if result is :restored(_, grid) | :disputed(_, _, :salvaged(_, Partial { best: grid, .. }))
+  claim if result is :clear(_, :restored(grid))
+        | :too_close(_, _, some(:salvaged(_, Partial { best: grid, .. })))
       and @ends_in_mark(contents)
       and @is_ocean_count(contents.size / 2 - 1) {
     is_permutation(ocean_values(grid.cells), numbers_in(contents)[..contents.size / 2 - 1])
@@ -133,7 +191,8 @@ pub fn Search.examine(self, contents: [u8]) -> Outcome {
 
   // Whatever the masks are, a last number that equals the end mark is in no grid unless it's a
   // marker.
-  claim if result is :restored(_, grid) | :disputed(_, _, :salvaged(_, Partial { best: grid, .. }))
+  claim if result is :clear(_, :restored(grid))
+        | :too_close(_, _, some(:salvaged(_, Partial { best: grid, .. })))
       and @ends_in_mark(contents)
       and not @ends_in_marker(contents) {
     is_permutation(ocean_values(grid.cells), numbers_in(contents)[..contents.size / 2 - 1])
@@ -151,37 +210,28 @@ pub fn Search.examine(self, contents: [u8]) -> Outcome {
       and @is_ocean_count(contents.size / 2)
       and not @is_ocean_count(contents.size / 2 - 1))
   claim match result {
-    :restored(two, _) | :old_reader_differs(two) | :too_few_steps(two) =>
-      @has_best(two, stored) and two.runner_up.score - two.best.score > @margin
+    :clear(_, :unsaved) | :unreadable(_) => false
+    :clear(two, _) => @has_best(two, stored) and two.runner_up.score - two.best.score > @margin
     :too_rough(two) =>
       @has_best(two, stored) and @max_score is some(limit) and two.best.score > limit
     :too_steep(two, step) => @has_best(two, stored)
       and @max_step is some(limit)
       and 10_000 * (Int(step.high) - step.low) > limit.units
       and step.is_steepest_in(@grid_of(two.best, stored), @missing)
-    :too_close(two) | :disputed(two, _, _) =>
+    :too_close(two, _, _) =>
       @has_best(two, stored) and two.runner_up.score - two.best.score <= @margin
     :no_mask_fits(count) => count == stored.size
       and every mask in @known { ocean_in(mask.is_ocean) != count }
     :bad_end(_) => true
-    :unreadable(_) | :unsaved(_) => false
   }
 
   // The score's limit comes before any other reason, and the step's comes next.
-  claim if result is :too_steep(two, _)
-        | :too_close(two)
-        | :disputed(two, _, _)
-        | :too_few_steps(two)
-        | :old_reader_differs(two)
+  claim if result is :too_steep(two, _) | :too_close(two, _, _) | :clear(two, _)
       and @max_score is some(limit) {
     two.best.score <= limit
   }
 
-  claim if result is :too_close(two)
-        | :disputed(two, _, _)
-        | :too_few_steps(two)
-        | :old_reader_differs(two)
-      and @max_step is some(limit) {
+  claim if result is :too_close(two, _, _) | :clear(two, _) and @max_step is some(limit) {
     steps.are_within(limit, @grid_of(two.best, stored), @missing)
   }
 
@@ -193,11 +243,11 @@ pub fn Search.examine(self, contents: [u8]) -> Outcome {
     :clear(two) | :too_close(two, _) if @step_over_max_step(two.best, values) is some(step) =>
       :too_steep(two, step)
     :too_close(two, close) => {
-      threshold = @salvage else return :too_close(two)
+      threshold = @salvage else return :too_close(two, close, none)
       proof readings.give_their_origins(close, @known, @starts, values)
-      :disputed(two, close, salvage.attempt(close, @known, values, @missing, threshold))
+      :too_close(two, close, salvage.attempt(close, @known, values, @missing, threshold))
     }
-    :clear(two) if not two.best.has_steps => :too_few_steps(two)
+    :clear(two) if not two.best.has_steps => :clear(two, :too_few_steps)
     :clear(two) => {
       mask = @known[two.best.mask]
       grid = @grid_of(two.best, values)
@@ -206,7 +256,7 @@ pub fn Search.examine(self, contents: [u8]) -> Outcome {
       prove found.explains(@known, @starts, values)
         and two.best.stands_for(found.mask, found.order, @known)
       is_confirmed = grid.matches_old_reader(mask, two.best.order, values)
-      if is_confirmed { :restored(two, grid) } else { :old_reader_differs(two) }
+      :clear(two, if is_confirmed { :restored(grid) } else { :old_reader_differs })
     }
   }
 }

@@ -18,32 +18,34 @@ expect search(0).examine([]) == :no_mask_fits(0)
 test "a file is restored until the margin reaches its lead" {
   mask = continents("early", 0)
   contents = packed_climate(mask, Order { rows: :northward, start: 12 })
-  :restored(two, grid) = search(0).examine(contents) else panic("it wasn't restored")
+  :clear(two, :restored(grid)) = search(0).examine(contents) else panic("it wasn't restored")
   for at, value in climate() {
     expect grid.cells[at] == if mask.is_ocean[at] { some(value) } else { none }
   }
 
-  expect search(two.gap() - 0.000001).examine(contents) == :restored(two, grid)
-  expect search(two.gap()).examine(contents) == :too_close(two)
+  expect search(two.gap() - 0.000001).examine(contents) == :clear(two, :restored(grid))
+  expect search(two.gap()).examine(contents) is :too_close(same, _, none) and same == two
 }
 
 test "a file is restored until its score is over the limit, whatever the margin" {
   contents = packed_climate(continents("early", 0), Order {})
-  :restored(two, grid) = search(0).examine(contents) else panic("it wasn't restored")
+  :clear(two, :restored(grid)) = search(0).examine(contents) else panic("it wasn't restored")
   score = two.best.score
-  expect Search { ..search(0), max_score: score }.examine(contents) == :restored(two, grid)
-  expect Search { ..search(99), max_score: score }.examine(contents) == :too_close(two)
+  expect Search { ..search(0), max_score: score }.examine(contents) == :clear(two, :restored(grid))
+  expect Search { ..search(99), max_score: score }.examine(contents) is :too_close(same, _, none)
+    and same == two
   expect Search { ..search(each(0, 99)), max_score: score - 0.000001 }.examine(contents)
     == :too_rough(two)
 }
 
 test "a file is restored until its steepest step is over the limit, whatever the margin" {
   contents = packed_climate(continents("early", 0), Order { direction: :westward, start: 5 })
-  :restored(two, grid) = search(0).examine(contents) else panic("it wasn't restored")
+  :clear(two, :restored(grid)) = search(0).examine(contents) else panic("it wasn't restored")
 
   // Each row is 4 degrees colder than the one before it, on the way to a pole.
-  expect Search { ..search(0), max_step: 4 }.examine(contents) == :restored(two, grid)
-  expect Search { ..search(99), max_step: 4 }.examine(contents) == :too_close(two)
+  expect Search { ..search(0), max_step: 4 }.examine(contents) == :clear(two, :restored(grid))
+  expect Search { ..search(99), max_step: 4 }.examine(contents) is :too_close(same, _, none)
+    and same == two
   expect Search { ..search(each(0, 99)), max_step: 3.999999 }.examine(contents)
     == :too_steep(two, Step { low: -20, high: 380 })
 }
@@ -51,7 +53,7 @@ test "a file is restored until its steepest step is over the limit, whatever the
 test "a file of nothing but markers ties with itself" {
   markers = List.filled(continents("early", 0).ocean_count(), i16(-999))
   expect Search { ..search(0), missing: [-999], max_score: 0 }.examine(file_of(markers))
-      is :too_close(two)
+      is :too_close(two, _, none)
     and two.runner_up.score == 0
 }
 
@@ -158,19 +160,21 @@ test "a grid is withheld if the old reader's differs in even one cell" {
   wrong = each(0, 1)
   answers[wrong][each(0, mask.is_ocean.size - 1)] += 1
   for answer in answers[..wrong + 1] { OldReader.unpack.answer_next(answer) }
-  expect search(0).examine(packed_climate(mask, Order {})) is :old_reader_differs(_)
+  expect search(0).examine(packed_climate(mask, Order {})) is :clear(_, :old_reader_differs)
 }
 
 test "a mask with no neighboring ocean cells is never chosen" {
   known = ["..##\n.###", ".#.#\n#.##"].map(map => Mask.parse("m", map))
-  expect Search { known, starts: [], margin: 0 }.examine([1, 0, 2, 0, 9, 0]) is :too_close(_)
+  expect Search { known, starts: [], margin: 0 }.examine([1, 0, 2, 0, 9, 0])
+    is :too_close(_, _, none)
 }
 
 // A test may only take so many steps, which is what this one is about.
 test "a small sea on a fine map of the globe doesn't take long" {
   mask = drawn_mask("lake", 14_400, 40, (row, column) => not (row < 2 and 800 <= column < 803))
   contents: List<u8> = [10, 0, 20, 0, 30, 0, 11, 0, 21, 0, 31, 0]
-  expect Search { known: [mask], starts: [], margin: 0 }.examine(contents) is :too_close(two)
+  expect Search { known: [mask], starts: [], margin: 0 }.examine(contents)
+      is :too_close(two, _, none)
     and two.best.order == Order {}
 }
 
@@ -214,12 +218,12 @@ test "salvage shows just what all grids within the margin have, and changes noth
   stored = List.filled_by(mask.ocean_count(), _ => sim.one_of([i16(0), 0, 0, 0, 1, 2, 3]))
   before = plain.examine(file_of(stored))
   outcome = Search { ..plain, salvage: 50 }.examine(file_of(stored))
-  :too_close(two) = before else {
+  :too_close(two, _, none) = before else {
     expect outcome == before
     return
   }
 
-  :disputed(same_two, _, ending) = outcome else panic("it got no ending")
+  :too_close(same_two, _, some(ending)) = outcome else panic("it got no ending")
   expect same_two == two
   if ending is :too_few_steps { return }
 

@@ -2,14 +2,14 @@
 import csv
 import ./grids { Grid }
 import ./masks { Mask }
-import ./outcomes { Outcome }
+import ./outcomes { Ending, Outcome }
 import ./readings { BestTwo, Reading }
-import ./salvage { Ending, Partial, Share }
+import ./salvage { Partial, Share }
 
 type Temperature = Decimal(2)
 
-// The lists of all the files so far, of those that have no grid, and of the disputed ones'
-// readings.
+// The lists of all the files so far, of those that have no grid, and of the close readings that
+// `--salvage` compared.
 pub type Report { all: csv.Writer, undecided: csv.Writer, rivals: csv.Writer }
 
 const reading_columns: List<Text> = ["mask", "rows", "direction", "start", "score"]
@@ -26,21 +26,26 @@ pub fn Report.new() -> Report {
 }
 
 pub fn Report.add(edit self, name: Str, outcome: Outcome, known: [Mask]) {
-  (old_reader, two): (Str, BestTwo?) = match outcome {
-    :restored(two, _) | :unsaved(two) | :disputed(two, _, :salvaged(_, _) | :unsaved) =>
-      ("same", two)
-    :old_reader_differs(two) | :disputed(two, _, :old_reader_differs) => ("differs", two)
-    :too_rough(two) | :too_steep(two, _) | :too_close(two) | :too_few_steps(two) => ("", two)
-    :disputed(two, _, :too_few_steps | :shapes_differ | :too_little_agreed(_)) => ("", two)
-    :no_mask_fits(_) | :bad_end(_) | :unreadable(_) => ("", none)
+  two: BestTwo? = match outcome {
+    :clear(two, _) | :too_close(two, _, _) | :too_rough(two) | :too_steep(two, _) => two
+    :no_mask_fits(_) | :bad_end(_) | :unreadable(_) => none
+  }
+
+  old_reader = match outcome.ending() {
+    some(:restored(_) | :salvaged(_, _) | :unsaved) => "same"
+    some(:old_reader_differs) => "differs"
+    some(:too_few_steps | :shapes_differ | :too_little_agreed(_)) | none => ""
   }
 
   first_cells: List<Text> = [name, status(outcome), old_reader]
   @all.write_row(
     first_cells + reading_cells(two?.best, known) + reading_cells(two?.runner_up, known)
   )
-  if outcome is not :restored(_, _) { @undecided.write_row([name, explain(outcome, known)]) }
-  if outcome is :disputed(_, close, _) {
+  if outcome is not :clear(_, :restored(_)) {
+    @undecided.write_row([name, explain(outcome, known)])
+  }
+
+  if outcome is :too_close(_, close, some(_)) {
     for reading in close {
       @rivals.write_row(first_cells[..1] + reading_cells(reading, known))
     }
@@ -53,26 +58,24 @@ pub fn Report.finish(take self) -> (Text, Text, Text) {
 }
 
 pub fn status(outcome: Outcome) -> Str {
-  if outcome is :restored(_, _) { "restored" } else { "undecided" }
+  if outcome is :clear(_, :restored(_)) { "restored" } else { "undecided" }
 }
 
 pub fn explain(outcome: Outcome, known: [Mask]) -> Text {
   match outcome {
-    :restored(two, _) => "{describe(two.best, known)} leads by {two.gap()}"
+    :clear(two, ending) => describe_ending(ending, two, known)
+    :too_close(two, _, none) => describe_gap(two, known)
+    :too_close(two, _, some(ending)) =>
+      "{describe_gap(two, known)}; {describe_salvage(ending, two, known)}"
     :too_rough(two) => "the best score, {two.best.score}, is over the limit"
     :too_steep(_, step) =>
       "the best reading has {Temperature.units(step.low)} beside {Temperature.units(step.high)}"
-    :too_close(two) => describe_gap(two, known)
-    :disputed(two, _, ending) => "{describe_gap(two, known)}; {describe_ending(ending)}"
-    :too_few_steps(_) => "too few measured cells touch"
     :no_mask_fits(count) => "no mask has exactly {count.with_noun("ocean cell", "ocean cells")}"
     :bad_end(:odd_size) => "the file ends in the middle of a value"
     :bad_end(:fits_both_ways) =>
       "its last number could be an end mark or a value, since masks fit both ways"
     :bad_end(:fits_only_with_end_mark) => "a mask fits only if its end mark is a value"
-    :old_reader_differs(two) => "the old reader gives another grid for {describe(two.best, known)}"
     :unreadable(reason) => reason
-    :unsaved(_) => "its grid can't be saved"
   }
 }
 
@@ -119,14 +122,24 @@ fn describe_gap(two: BestTwo, known: [Mask]) -> Text {
   "{describe(two.best, known)} is only {two.gap()} ahead of {describe(two.runner_up, known)}"
 }
 
-fn describe_ending(ending: Ending) -> Text {
+fn describe_ending(ending: Ending, two: BestTwo, known: [Mask]) -> Text {
   match ending {
-    :too_few_steps => "not salvaged: too few measured cells touch"
-    :shapes_differ => "not salvaged: the close masks differ in shape"
-    :too_little_agreed(share) => "not salvaged: the close readings agree on {describe_share(share)}"
-    :old_reader_differs => "not salvaged: the old reader differs"
-    :unsaved => "not salvaged: its grid can't be saved"
+    :restored(_) => "{describe(two.best, known)} leads by {two.gap()}"
     :salvaged(share, _) => "salvaged {describe_share(share)}"
+    :too_few_steps => "too few measured cells touch"
+    :shapes_differ => "the close masks differ in shape"
+    :too_little_agreed(share) => "the close readings agree on {describe_share(share)}"
+    :old_reader_differs => "the old reader gives another grid for {describe(two.best, known)}"
+    :unsaved => "its grid can't be saved"
+  }
+}
+
+// This follows the gap, which has already named the best reading.
+fn describe_salvage(ending: Ending, two: BestTwo, known: [Mask]) -> Text {
+  match ending {
+    :salvaged(_, _) => describe_ending(ending, two, known)
+    :old_reader_differs => "not salvaged: the old reader differs"
+    else => "not salvaged: {describe_ending(ending, two, known)}"
   }
 }
 

@@ -53,9 +53,9 @@ test "each file is reported, and listed as undecided unless it has a grid" {
   }
 
   var report = Report.new()
-  report.add("a", :restored(two, Grid { width: 1, cells: [] }), known)
-  report.add("b", :too_close(two), known)
-  report.add("c", :old_reader_differs(two), known)
+  report.add("a", :clear(two, :restored(Grid { width: 1, cells: [] })), known)
+  report.add("b", :too_close(two, [two.best, two.runner_up], none), known)
+  report.add("c", :clear(two, :old_reader_differs), known)
   report.add("d,e", :no_mask_fits(7), known)
   report.add("f", :bad_end(:odd_size), known)
   (all, undecided, rivals) = report.finish()

@@ -2,7 +2,7 @@
 // other module can change a file.
 import io
 import system
-import ./grids { Grid }
+import ./outcomes { Ending }
 import ./reports { Report }
 import ./salvage { Partial }
 
@@ -22,13 +22,39 @@ pub fn take_folder(out: Path) -> io.Lock? {
   lock
 }
 
-pub fn save_grid(name: Str, grid: Grid, out: Path) -> Saving {
-  try_save(grid_path(name, out), reports.grid_csv(grid))
+// Saves the grid or the partial grid of the file that has this name, if its ending has one.
+pub fn save(name: Str, ending: Ending, out: Path) -> Saving {
+  // Nothing else is saved.
+  claim before try_save(path, text) {
+    match ending {
+      :restored(grid) => path == grid_path(name, out) and text == reports.grid_csv(grid)
+      :salvaged(_, partial) => (path == list_path(name, out)
+          and text == reports.doubtful_csv(partial))
+        or (path == partial_path(name, out) and text == reports.partial_csv(partial))
+      else => false
+    }
+  }
+
+  // The result is that of saving it, and it's only stuck if a grid can't be removed.
+  claim match ending {
+    :restored(_) => last try_save(_, _) returned saving and saving == result
+    :salvaged(_, _) => last save_partial(_, _, _) returned saving and saving == result
+    else => result is :saved
+  }
+
+  claim if result is :stuck(_) { io.remove failed _ }
+
+  match ending {
+    :restored(grid) => try_save(grid_path(name, out), reports.grid_csv(grid))
+    :salvaged(_, partial) => save_partial(name, partial, out)
+    :too_few_steps | :shapes_differ | :too_little_agreed(_) | :old_reader_differs | :unsaved =>
+      :saved
+  }
 }
 
 // The list comes first and goes last, so that the partial grid is never without it. A list that's
 // left by itself belies nothing, so the result is only stuck if the partial grid is.
-pub fn save_partial(name: Str, partial: Partial, out: Path) -> Saving {
+fn save_partial(name: Str, partial: Partial, out: Path) -> Saving {
   claim before try_save(path, text) {
     (path == list_path(name, out) and text == reports.doubtful_csv(partial))
       or (path == partial_path(name, out)
@@ -120,9 +146,9 @@ fn try_save(path: Path, text: Str) -> Saving {
 
 fn log_failure(failure: io.Error) { Log.line("coastline: {system.unquoted_line("{failure}")}") }
 
-pub fn grid_path(name: Str, out: Path) -> Path { "{out}/grids/{name}.csv" }
-pub fn partial_path(name: Str, out: Path) -> Path { "{out}/partial/{name}.csv" }
-pub fn list_path(name: Str, out: Path) -> Path { "{out}/doubtful/{name}.csv" }
+fn grid_path(name: Str, out: Path) -> Path { "{out}/grids/{name}.csv" }
+fn partial_path(name: Str, out: Path) -> Path { "{out}/partial/{name}.csv" }
+fn list_path(name: Str, out: Path) -> Path { "{out}/doubtful/{name}.csv" }
 
 // The report comes last, so a folder that has one is complete.
 pub fn save_report(take report: Report, out: Path, with_rivals: Bool) {

@@ -2,6 +2,7 @@
 import ./doubts
 import ./grids { Grid }
 import ./masks { Mask, ocean_values }
+import ./outcomes { SalvageEnding }
 import ./readings { Reading }
 
 pub type Percentage = Decimal(6)
@@ -13,14 +14,6 @@ pub data Share { agreed: Size, measured: Size }
 // The best reading's whole grid, and which of its cells the close readings don't all agree on.
 pub data Partial { best: Grid, is_doubtful: List<Bool> }
 
-pub type Ending =
-  | too_few_steps
-  | shapes_differ
-  | too_little_agreed(Share)
-  | old_reader_differs
-  | unsaved
-  | salvaged(Share, Partial)
-
 // `close` begins with the best reading.
 pub fn attempt(
   close: [Reading],
@@ -28,7 +21,7 @@ pub fn attempt(
   stored: [i16],
   missing: [i16],
   threshold: Threshold,
-) -> Ending {
+) -> SalvageEnding {
   proved require close.size > 0 and every reading in close { reading.fits(known, stored) }
   spec first = close[0]
   spec all_have_steps = every reading in close { reading.has_steps }
@@ -45,7 +38,7 @@ pub fn attempt(
     :old_reader_differs =>
       all_have_steps and have_one_shape and Grid.matches_old_reader returned false
     :salvaged(share, _) => all_have_steps and have_one_shape and share.reaches(threshold)
-    :unsaved => false
+    :restored(_) | :unsaved => false
   }
 
   claim if result is :too_little_agreed(share) | :salvaged(share, _) {

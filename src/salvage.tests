@@ -8,7 +8,7 @@ fn attempt_on(
   threshold: Threshold,
   missing: [i16] = [],
   stepless: Int? = none,
-) -> Ending {
+) -> SalvageEnding {
   close = List.filled_by(maps.size, at => {
     Reading { mask: at, order: Order {}, score: 0, has_steps: at != stepless }
   })
