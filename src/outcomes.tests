@@ -1,6 +1,6 @@
 import sim
 import ./old_reader { OldReader }
-import ./reports { Report }
+import ./reports { Report, ReportTexts }
 import ./scanning { Order, RowDirection, RowOrder }
 import ./smoothness { Joins }
 import ./worlds {
@@ -58,7 +58,7 @@ test "a file of nothing but markers ties with itself" {
 }
 
 // Returns the outcome as the user sees it, apart from the grid.
-fn reported(search: Search, values: [i16]) -> (Text, Text, Text) {
+fn reported(search: Search, values: [i16]) -> ReportTexts {
   var report = Report.new()
   report.add("file", search.examine(file_of(values)), search.known)
   report.finish()

@@ -12,6 +12,9 @@ type Temperature = Decimal(2)
 // `--salvage` compared.
 pub type Report { all: csv.Writer, undecided: csv.Writer, rivals: csv.Writer }
 
+// The same lists as CSV, for report.csv, undecided.csv and rivals.csv.
+pub data ReportTexts { all: Text, undecided: Text, rivals: Text }
+
 const reading_columns: List<Text> = ["mask", "rows", "direction", "start", "score"]
 
 pub fn Report.new() -> Report {
@@ -52,9 +55,12 @@ pub fn Report.add(edit self, name: Str, outcome: Outcome, known: [Mask]) {
   }
 }
 
-// Returns the lists as CSV: all the files, the undecided ones, and the close readings.
-pub fn Report.finish(take self) -> (Text, Text, Text) {
-  (@all.take_text(), @undecided.take_text(), @rivals.take_text())
+pub fn Report.finish(take self) -> ReportTexts {
+  ReportTexts {
+    all: @all.take_text(),
+    undecided: @undecided.take_text(),
+    rivals: @rivals.take_text(),
+  }
 }
 
 pub fn status(outcome: Outcome) -> Str {

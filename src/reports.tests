@@ -58,8 +58,8 @@ test "each file is reported, and listed as undecided unless it has a grid" {
   report.add("c", :clear(two, :old_reader_differs), known)
   report.add("d,e", :no_mask_fits(7), known)
   report.add("f", :bad_end(:odd_size), known)
-  (all, undecided, rivals) = report.finish()
-  expect all.lines()[1..] == [
+  texts = report.finish()
+  expect texts.all.lines()[1..] == [
     "a,restored,same,new,southward,eastward,22.5,0.500000,old,northward,westward,180,0.750000",
     "b,undecided,,new,southward,eastward,22.5,0.500000,old,northward,westward,180,0.750000",
     "c,undecided,differs,new,southward,eastward,22.5,0.500000,old,northward,westward,180,0.750000",
@@ -67,8 +67,8 @@ test "each file is reported, and listed as undecided unless it has a grid" {
     "f,undecided,,,,,,,,,,,",
   ]
 
-  expect rivals == "file,mask,rows,direction,start,score\n"
-  expect undecided.lines() == [
+  expect texts.rivals == "file,mask,rows,direction,start,score\n"
+  expect texts.undecided.lines() == [
     "file,reason",
     `b,"new (southward, eastward from 22.5E) is only 0.250000 ahead of old (northward, westward from 180E)"`,
     `c,"the old reader gives another grid for new (southward, eastward from 22.5E)"`,

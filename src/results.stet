@@ -155,15 +155,15 @@ pub fn save_report(take report: Report, out: Path, with_rivals: Bool) {
   // This report's lists are saved, and the full one last.
   claim before Report.finish(finished) { identical(finished, report) }
   claim if succeeds {
-    last Report.finish(_) returned (all, undecided, rivals)
-      and io.save_new(_, undecided) returned _
-      and (not with_rivals or io.save_new(_, rivals) returned _)
+    last Report.finish(_) returned texts
+      and io.save_new(_, texts.undecided) returned _
+      and (not with_rivals or io.save_new(_, texts.rivals) returned _)
       and last io.save_new(_, text, _) returned _
-      and text == all
+      and text == texts.all
   }
 
-  (all, undecided, rivals) = report.finish()
-  io.save_new("{out}/undecided.csv", undecided)
-  if with_rivals { io.save_new("{out}/rivals.csv", rivals) }
-  io.save_new("{out}/report.csv", all)
+  texts = report.finish()
+  io.save_new("{out}/undecided.csv", texts.undecided)
+  if with_rivals { io.save_new("{out}/rivals.csv", texts.rivals) }
+  io.save_new("{out}/report.csv", texts.all)
 }

@@ -23,7 +23,7 @@ type Run { first: Size, second: Size, size: Size }
 type Measurements { values: List<i16>, weights: List<i16> }
 
 // Totals of the temperature steps across some joins, in hundredths of a degree.
-type Steps { count: Int, sum: Int, squares: Int }
+type StepTotals { count: Int, sum: Int, squares: Int }
 
 pub fn Joins.of(mask: Mask) -> Joins {
   var east_west = Pairs {}, north_south_by_row = List<Pairs>()
@@ -47,7 +47,7 @@ pub fn Joins.of(mask: Mask) -> Joins {
 // `values` has the ocean cells in map order, in hundredths of a degree. Any that's in `missing` is
 // a marker for "not measured", and the steps to and from it are left out.
 pub fn Joins.score(self, values: [i16], missing: [i16]) -> Score {
-  if missing.is_empty() { return @score_by(pairs => pairs.steps(values)) }
+  if missing.is_empty() { return @score_by(pairs => pairs.step_totals(values)) }
   @score_measured(Measurements.of(values, missing))
 }
 
@@ -96,14 +96,14 @@ simd fn Measurements.of(stored: [i16], missing: [i16]) -> Measurements {
 }
 
 fn Joins.score_measured(self, measured: Measurements) -> Score {
-  @score_by(pairs => pairs.measured_steps(measured))
+  @score_by(pairs => pairs.measured_step_totals(measured))
 }
 
-fn Joins.score_by(self, steps_across: fn(Pairs) -> Steps) -> Score {
-  east_west = steps_across(@east_west)
+fn Joins.score_by(self, totals_across: fn(Pairs) -> StepTotals) -> Score {
+  east_west = totals_across(@east_west)
   var squares = F64(east_west.squares), count = east_west.count
   for pairs in @north_south_by_row {
-    north_south = steps_across(pairs)
+    north_south = totals_across(pairs)
     if north_south.count == 0 { continue }
     squares += north_south.squares_about_mean()
     count += north_south.count
@@ -130,11 +130,11 @@ fn Pairs.add(edit self, mask: Mask, cell: Int, neighbor: Int) {
 }
 
 // The subtraction is done in integers, so that rounding can't make the result negative.
-fn Steps.squares_about_mean(self) -> F64 {
+fn StepTotals.squares_about_mean(self) -> F64 {
   F64(i128(@squares) * @count - i128(@sum) * @sum) / F64(@count)
 }
 
-simd fn Pairs.steps(self, values: [i16]) -> Steps {
+simd fn Pairs.step_totals(self, values: [i16]) -> StepTotals {
   var sum = 0, squares = 0
   for run in @runs {
     first = values[run.first..][..run.size]
@@ -146,10 +146,10 @@ simd fn Pairs.steps(self, values: [i16]) -> Steps {
     }
   }
 
-  Steps { count: @count, sum, squares }
+  StepTotals { count: @count, sum, squares }
 }
 
-simd fn Pairs.measured_steps(self, measured: Measurements) -> Steps {
+simd fn Pairs.measured_step_totals(self, measured: Measurements) -> StepTotals {
   var count = 0, sum = 0, squares = 0
   for run in @runs {
     first = measured.values[run.first..][..run.size]
@@ -165,5 +165,5 @@ simd fn Pairs.measured_steps(self, measured: Measurements) -> Steps {
     }
   }
 
-  Steps { count, sum, squares }
+  StepTotals { count, sum, squares }
 }
