@@ -92,173 +92,41 @@ pub spec fn Outcome.has_readings_of(self, other: Outcome) -> Bool {
   }
 }
 
+// Works out which of a file's numbers are its values, and judges those.
 pub fn Search.examine(self, contents: [u8]) -> Outcome {
-  spec stored = @values_in(contents)
+  spec numbers = numbers_in(contents)
+  spec has_mark = @ends_in_mark(contents)
+  spec fits_whole = @is_ocean_count(contents.size / 2)
+  spec fits_trimmed = @is_ocean_count(contents.size / 2 - 1)
 
-  // Whoever gets a grid gets all of the file's values, on a mask that fits, each in the cell that
-  // the reported order puts it in. The reported score is that grid's.
-  claim if result is :clear(two, :restored(grid)) {
-    mask = @known[two.best.mask]
-    two.best.fits(@known, stored)
-      and is_permutation(ocean_values(grid.cells), stored)
-      and mask.outlines(grid.cells)
-      and grid.width == mask.width
-      and two.best.order.scan(grid.cells, mask.width) == stored
-      and two.best.has_score(grid_score(mask, grid.cells, @missing))
-  }
+  // A file is refused for its end in just these cases.
+  claim (result is :bad_end(:odd_size)) == (contents.size % 2 == 1)
+  claim (result is :bad_end(:fits_both_ways)) == (has_mark and fits_whole and fits_trimmed)
+  claim (result is :bad_end(:fits_only_with_end_mark))
+    == (has_mark and not @ends_in_marker(contents) and fits_whole and not fits_trimmed)
 
-  // If the file could have come from another mask, order or grid, that one is rougher by more than
-  // the margin.
-  claim if result is :clear(two, :restored(grid)) {
-    every origin: Origin {
-      if origin.explains(@known, @starts, stored)
-          and grid_score(@known[origin.mask], origin.cells, @missing).degrees
-            <= two.best.score + @margin {
-        two.best.stands_for(origin.mask, origin.order, @known) and origin.cells == grid.cells
-      }
-    }
-  }
-
-  // No grid is rougher than the user's limit.
-  claim if result is :clear(two, :restored(grid)) and @max_score is some(limit) {
-    grid_score(@known[two.best.mask], grid.cells, @missing).degrees <= limit
-  }
-
-  // No grid or partial grid comes from a reading that has a step over the user's limit.
-  claim if result is :clear(_, :restored(grid))
-        | :too_close(_, _, some(:salvaged(_, Partial { best: grid, .. })))
-      and @max_step is some(limit) {
-    steps.are_within(limit, grid, @missing)
-  }
-
-  // No grid wins just because its markers left nothing to score.
-  claim if result is :clear(two, :restored(grid)) {
-    grid_score(@known[two.best.mask], grid.cells, @missing).has_steps
-  }
-
-  claim if result is :clear(two, :too_few_steps) { not two.best.has_steps }
-
-  // The old reader gave that very grid for the winning mask and order.
-  claim if result is :clear(two, :restored(grid)) {
-    grid.is_confirmed(@known[two.best.mask], two.best.order, stored)
-  }
-
-  claim if result is :clear(_, :old_reader_differs) { Grid.matches_old_reader returned false }
-
-  // `--salvage` only ever touches a file that's too close to decide, and lists its close readings.
-  claim if result is :too_close(_, _, none) { @salvage is none }
-  claim if result is :too_close(two, close, some(ending)) {
-    @salvage is some(threshold)
-      and salvage.attempt(close, @known, stored, @missing, threshold) returned ending
-      and two.head(close)
-      and readings.are_close(close, @known, @starts, stored, @missing, @margin)
-  }
-
-  // Whatever a partial grid shows in a cell is there in every grid that the file could have come
-  // from, and that scores within the margin.
-  claim if result is :too_close(two, _, some(:salvaged(_, partial))) {
-    every origin: Origin {
-      if origin.explains(@known, @starts, stored)
-          and grid_score(@known[origin.mask], origin.cells, @missing).degrees
-            <= two.best.score + @margin {
-        @known[origin.mask].width == partial.best.width and partial.is_true_of(origin.cells)
-      }
-    }
-  }
-
-  // With its doubtful cells, it has all of the file's values, and is the old reader's grid.
-  claim if result is :too_close(two, _, some(:salvaged(_, partial))) {
-    is_permutation(ocean_values(partial.best.cells), stored)
-      and @known[two.best.mask].outlines(partial.best.cells)
-      and two.best.order.scan(partial.best.cells, @known[two.best.mask].width) == stored
-      and partial.best.is_confirmed(@known[two.best.mask], two.best.order, stored)
-  }
+  // Any other gets what `judge` made of its values, so all of that one's claims are true of it.
+  claim result is :bad_end(_)
+    or last Search.judge(search, stored) returned outcome
+      and search == self
+      and stored == @values_in(contents)
+      and outcome == result
 
   // If a mask has a cell for each of the file's numbers, no grid is ever made without the last.
-  claim if result is :clear(_, :restored(grid))
-        | :too_close(_, _, some(:salvaged(_, Partial { best: grid, .. })))
-      and @is_ocean_count(contents.size / 2) {
-    is_permutation(ocean_values(grid.cells), numbers_in(contents))
+  claim if result.grid() is some(grid) and fits_whole {
+    is_permutation(ocean_values(grid.cells), numbers)
   }
 
-  // If the last could be an end mark on some mask, no grid is ever made with it.
-  claim if result is :clear(_, :restored(grid))
-        | :too_close(_, _, some(:salvaged(_, Partial { best: grid, .. })))
-      and @ends_in_mark(contents)
-      and @is_ocean_count(contents.size / 2 - 1) {
-    is_permutation(ocean_values(grid.cells), numbers_in(contents)[..contents.size / 2 - 1])
-  }
-
-  // Whatever the masks are, a last number that equals the end mark is in no grid unless it's a
-  // marker.
-  claim if result is :clear(_, :restored(grid))
-        | :too_close(_, _, some(:salvaged(_, Partial { best: grid, .. })))
-      and @ends_in_mark(contents)
-      and not @ends_in_marker(contents) {
-    is_permutation(ocean_values(grid.cells), numbers_in(contents)[..contents.size / 2 - 1])
-  }
-
-  // The readings that are reported are the best two, and no file is refused without its reason.
-  claim (result is :bad_end(:odd_size)) == (contents.size % 2 == 1)
-  claim (result is :bad_end(:fits_both_ways))
-    == (@ends_in_mark(contents)
-      and @is_ocean_count(contents.size / 2)
-      and @is_ocean_count(contents.size / 2 - 1))
-  claim (result is :bad_end(:fits_only_with_end_mark))
-    == (@ends_in_mark(contents)
-      and not @ends_in_marker(contents)
-      and @is_ocean_count(contents.size / 2)
-      and not @is_ocean_count(contents.size / 2 - 1))
-  claim match result {
-    :clear(_, :unsaved) | :unreadable(_) => false
-    :clear(two, _) => @has_best(two, stored) and two.runner_up.score - two.best.score > @margin
-    :too_rough(two) =>
-      @has_best(two, stored) and @max_score is some(limit) and two.best.score > limit
-    :too_steep(two, step) => @has_best(two, stored)
-      and @max_step is some(limit)
-      and 10_000 * (Int(step.high) - step.low) > limit.units
-      and step.is_steepest_in(@grid_of(two.best, stored), @missing)
-    :too_close(two, _, _) =>
-      @has_best(two, stored) and two.runner_up.score - two.best.score <= @margin
-    :no_mask_fits(count) => count == stored.size
-      and every mask in @known { ocean_in(mask.is_ocean) != count }
-    :bad_end(_) => true
-  }
-
-  // The score's limit comes before any other reason, and the step's comes next.
-  claim if result is :too_steep(two, _) | :too_close(two, _, _) | :clear(two, _)
-      and @max_score is some(limit) {
-    two.best.score <= limit
-  }
-
-  claim if result is :too_close(two, _, _) | :clear(two, _) and @max_step is some(limit) {
-    steps.are_within(limit, @grid_of(two.best, stored), @missing)
+  // A last number that equals the end mark is in no grid if some mask fits without it. Whatever the
+  // masks are, it's in none unless it's a marker.
+  claim if result.grid() is some(grid)
+      and has_mark
+      and (fits_trimmed or not @ends_in_marker(contents)) {
+    is_permutation(ocean_values(grid.cells), numbers[..contents.size / 2 - 1])
   }
 
   value_count = @count_values(contents.size, contents.last_items(2)) catch e { return :bad_end(e) }
-  values = first_numbers(contents, value_count)
-  match readings.choose(@known, @starts, values, @missing, @margin) {
-    :no_mask_fits => :no_mask_fits(values.size)
-    :clear(two) | :too_close(two, _) if @is_over_max_score(two.best.score) => :too_rough(two)
-    :clear(two) | :too_close(two, _) if @step_over_max_step(two.best, values) is some(step) =>
-      :too_steep(two, step)
-    :too_close(two, close) => {
-      threshold = @salvage else return :too_close(two, close, none)
-      proof readings.give_their_origins(close, @known, @starts, values)
-      :too_close(two, close, salvage.attempt(close, @known, values, @missing, threshold))
-    }
-    :clear(two) if not two.best.has_steps => :clear(two, :too_few_steps)
-    :clear(two) => {
-      mask = @known[two.best.mask]
-      grid = @grid_of(two.best, values)
-      proof is_only_grid(two.best.order, grid.cells, mask)
-      spec found = Origin { mask: two.best.mask, order: two.best.order, cells: grid.cells }
-      prove found.explains(@known, @starts, values)
-        and two.best.stands_for(found.mask, found.order, @known)
-      is_confirmed = grid.matches_old_reader(mask, two.best.order, values)
-      :clear(two, if is_confirmed { :restored(grid) } else { :old_reader_differs })
-    }
-  }
+  @judge(first_numbers(contents, value_count))
 }
 
 // No mask fits a file that has more bytes than this, with or without an end mark.
@@ -283,29 +151,6 @@ pub fn Search.dismiss(self, size: Size, end: [u8]) -> Outcome {
 
   value_count = @count_values(size, end) catch e { return :bad_end(e) }
   :no_mask_fits(value_count)
-}
-
-pub spec fn Search.has_best(self, two: BestTwo, stored: [i16]) -> Bool {
-  two.are_best(@known, @starts, stored, @missing)
-}
-
-fn Search.is_over_max_score(self, score: Degrees) -> Bool {
-  @max_score is some(limit) and score > limit
-}
-
-// Returns the reading's steepest step, if that's over `--max-step`.
-fn Search.step_over_max_step(self, reading: Reading, stored: [i16]) -> Step? {
-  proved require reading.fits(@known, stored)
-
-  limit = try @max_step
-  step = try steps.steepest(@grid_of(reading, stored), @missing)
-  if step.size() > limit { step } else { none }
-}
-
-fn Search.grid_of(self, reading: Reading, stored: [i16]) -> Grid {
-  proved require reading.fits(@known, stored)
-
-  Grid.restore(@known[reading.mask], reading.order, stored)
 }
 
 // Returns how many of a file's numbers are values, given its size in bytes and its last two bytes.
@@ -374,3 +219,139 @@ fn first_numbers(contents: [u8], count: Size) -> List<i16> {
 }
 
 fn number_at(bytes: [u8], at: Int) -> i16 { i16.wrap(bytes.load_le16(2 * at)) }
+
+// Finds the best readings of a file's values, and restores or salvages the first if it may.
+fn Search.judge(self, stored: [i16]) -> Outcome {
+  // The verdict. The readings that are reported are the best two, and no file is refused without
+  // its reason.
+  claim match result {
+    :clear(two, ending) => @has_best(two, stored)
+      and two.runner_up.score - two.best.score > @margin
+      and ending is not :unsaved
+    :too_close(two, _, _) =>
+      @has_best(two, stored) and two.runner_up.score - two.best.score <= @margin
+    :too_rough(two) =>
+      @has_best(two, stored) and @max_score is some(limit) and two.best.score > limit
+    :too_steep(two, step) => @has_best(two, stored)
+      and @max_step is some(limit)
+      and step.exceeds(limit)
+      and step.is_steepest_in(@grid_of(two.best, stored), @missing)
+    :no_mask_fits(count) => count == stored.size and not @is_ocean_count(count)
+    :bad_end(_) | :unreadable(_) => false
+  }
+
+  // The limits. The score's comes before any other reason, and no restored grid is rougher.
+  claim if @max_score is some(limit)
+      and result is :clear(two, _) | :too_close(two, _, _) | :too_steep(two, _) {
+    two.best.score <= limit
+  }
+
+  claim if @max_score is some(limit) and result is :clear(two, :restored(grid)) {
+    grid_score(@known[two.best.mask], grid.cells, @missing).degrees <= limit
+  }
+
+  // The step's comes next, and no grid or partial grid has a steeper one.
+  claim if @max_step is some(limit) and result is :clear(two, _) | :too_close(two, _, _) {
+    steps.are_within(limit, @grid_of(two.best, stored), @missing)
+  }
+
+  claim if @max_step is some(limit) and result.grid() is some(grid) {
+    steps.are_within(limit, grid, @missing)
+  }
+
+  // A grid or a partial grid. It has all of the file's values, on a mask that fits, each in the
+  // cell that the reported order puts it in. The old reader gave that very grid.
+  claim if result is :clear(two, _) | :too_close(two, _, _) and result.grid() is some(grid) {
+    mask = @known[two.best.mask]
+    two.best.fits(@known, stored)
+      and is_permutation(ocean_values(grid.cells), stored)
+      and mask.outlines(grid.cells)
+      and grid.width == mask.width
+      and two.best.order.scan(grid.cells, mask.width) == stored
+      and grid.is_confirmed(mask, two.best.order, stored)
+  }
+
+  // A clear file. The reported score is its grid's, which never wins just because its markers left
+  // nothing to score. Any other mask, order or grid is rougher by more than the margin.
+  claim if result is :clear(two, :restored(grid)) {
+    score = grid_score(@known[two.best.mask], grid.cells, @missing)
+    two.best.has_score(score) and score.has_steps and every origin: Origin {
+      if @is_close(origin, two.best, stored) {
+        two.best.stands_for(origin.mask, origin.order, @known) and origin.cells == grid.cells
+      }
+    }
+  }
+
+  claim if result is :clear(two, :too_few_steps) { not two.best.has_steps }
+  claim if result is :clear(_, :old_reader_differs) { Grid.matches_old_reader returned false }
+
+  // A file that's too close. It gets an ending just with `--salvage`, from all its close readings.
+  claim if result is :too_close(_, _, none) { @salvage is none }
+  claim if result is :too_close(two, close, some(ending)) {
+    @salvage is some(threshold)
+      and salvage.attempt(close, @known, stored, @missing, threshold) returned ending
+      and two.head(close)
+      and readings.are_close(close, @known, @starts, stored, @missing, @margin)
+  }
+
+  // Whatever its partial grid shows in a cell is there in every grid that's within the margin.
+  claim if result is :too_close(two, _, some(:salvaged(_, partial))) {
+    every origin: Origin {
+      if @is_close(origin, two.best, stored) {
+        @known[origin.mask].width == partial.best.width and partial.is_true_of(origin.cells)
+      }
+    }
+  }
+
+  match readings.choose(@known, @starts, stored, @missing, @margin) {
+    :no_mask_fits => :no_mask_fits(stored.size)
+    :clear(two) | :too_close(two, _) if @is_over_max_score(two.best.score) => :too_rough(two)
+    :clear(two) | :too_close(two, _) if @step_over_max_step(two.best, stored) is some(step) =>
+      :too_steep(two, step)
+    :too_close(two, close) => {
+      threshold = @salvage else return :too_close(two, close, none)
+      proof readings.give_their_origins(close, @known, @starts, stored)
+      :too_close(two, close, salvage.attempt(close, @known, stored, @missing, threshold))
+    }
+    :clear(two) if not two.best.has_steps => :clear(two, :too_few_steps)
+    :clear(two) => {
+      mask = @known[two.best.mask]
+      grid = @grid_of(two.best, stored)
+      proof is_only_grid(two.best.order, grid.cells, mask)
+      spec found = Origin { mask: two.best.mask, order: two.best.order, cells: grid.cells }
+      prove found.explains(@known, @starts, stored)
+        and two.best.stands_for(found.mask, found.order, @known)
+      is_confirmed = grid.matches_old_reader(mask, two.best.order, stored)
+      :clear(two, if is_confirmed { :restored(grid) } else { :old_reader_differs })
+    }
+  }
+}
+
+pub spec fn Search.has_best(self, two: BestTwo, stored: [i16]) -> Bool {
+  two.are_best(@known, @starts, stored, @missing)
+}
+
+// The file could have come from this origin, which scores within the margin of the best reading.
+spec fn Search.is_close(self, origin: Origin, best: Reading, stored: [i16]) -> Bool {
+  origin.explains(@known, @starts, stored)
+    and grid_score(@known[origin.mask], origin.cells, @missing).degrees <= best.score + @margin
+}
+
+fn Search.is_over_max_score(self, score: Degrees) -> Bool {
+  @max_score is some(limit) and score > limit
+}
+
+// Returns the reading's steepest step, if that's over `--max-step`.
+fn Search.step_over_max_step(self, reading: Reading, stored: [i16]) -> Step? {
+  proved require reading.fits(@known, stored)
+
+  limit = try @max_step
+  step = try steps.steepest(@grid_of(reading, stored), @missing)
+  if step.size() > limit { step } else { none }
+}
+
+fn Search.grid_of(self, reading: Reading, stored: [i16]) -> Grid {
+  proved require reading.fits(@known, stored)
+
+  Grid.restore(@known[reading.mask], reading.order, stored)
+}

@@ -72,15 +72,24 @@ fn steeper(found: Step?, value: i16, neighbor: i16?) -> Step? {
   if (step.size(), best.low) > (best.size(), step.low) { step } else { best }
 }
 
-pub fn Step.size(self) -> Degrees { Degrees.units(10_000 * (Int(@high) - @low)) }
+// A value counts hundredths of a degree, and Degrees counts millionths.
+const millionths_per_hundredth = 10_000
+
+pub fn Step.size(self) -> Degrees {
+  Degrees.units(millionths_per_hundredth * (Int(@high) - @low))
+}
+
+// Both sides are in millionths of a degree, of which a hundredth has 10,000. This doesn't use
+// `size` or its constant, so that it can check them.
+pub spec fn Step.exceeds(self, limit: Degrees) -> Bool {
+  10_000 * (Int(@high) - @low) > limit.units
+}
 
 // No two measured neighbors differ by more than the limit.
 pub spec fn are_within(limit: Degrees, grid: Grid, missing: [i16]) -> Bool {
   every a: Place {
     every b: Place {
-      if step_between(a, b, grid, missing) is some(step) {
-        10_000 * (Int(step.high) - step.low) <= limit.units
-      }
+      if step_between(a, b, grid, missing) is some(step) { not step.exceeds(limit) }
     }
   }
 }
