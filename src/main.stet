@@ -8,9 +8,10 @@ import ./inputs
 import ./mask_folder
 import ./masks
 import ./options { Options }
-import ./outcomes { Outcome, Search }
+import ./outcomes { Outcome }
 import ./reports { Report }
 import ./results
+import ./searches { Search }
 
 // None of the user's files is ever changed or removed. The only way to write is to save under a new
 // name, and all that's removed is what a failed save left, and the list for a partial grid that

@@ -2,10 +2,10 @@
 //   [--missing VALUE]... [--end-mark VALUE] [--max-score DEGREES] [--max-step DEGREES]
 //   [--salvage PERCENT] FILE...
 import cli
-import ./outcomes { Limit }
 import ./readings { Margin }
 import ./salvage { Threshold }
 import ./scanning { Longitude }
+import ./searches { Limit }
 
 type Files = List<cli.File> where it.size > 0
 
