@@ -1,9 +1,13 @@
 # Lost Coastline Grid Reader
 
-Restores ocean temperature grids that were stored as bare lists, with the land left out and no note of the mask or the scanning order. For each file it tries every known mask that has the right ocean count, with the rows southward and northward, each row eastward and westward, from every starting longitude. The smoothest reading wins, unless the runner-up is within your margin. The old C reader, in legacy/, is then told the winning layout, and has to give the same grid.
+This program restores ocean temperature grids that were stored as bare lists, with the land left out and no note of the coastline mask or the scanning order.
+
+It tries each of your masks that has as many ocean cells as the file has values. It reads the rows southward and northward, and each row eastward and westward, from every starting longitude. The smoothest of those **readings** wins, unless the runner-up is within your **margin**, and then the file is **undecided**. The old C reader, in legacy/, is told the winning mask and order, and has to give the same grid.
+
+The smoothest reading is a best guess, so read [Limits](#limits) before you trust a grid.
 
 ## Running it
-`stet build` needs a C compiler. It writes tmp/main, and tmp/main.foreign, which has to stay beside it. The files in samples/ are made up.
+`stet build` needs a C compiler. It writes tmp/main, and tmp/main.foreign, which has to stay beside it. After it, this command restores two of the four made-up files in samples/:
 
     $ tmp/main --masks samples/masks --margin 0.002 --out tmp/restored samples/archive/*
     reel-07: restored: 1971.txt (southward, eastward from 0E) leads by 0.004109
@@ -11,149 +15,85 @@ Restores ocean temperature grids that were stored as bare lists, with the land l
     reel-19: undecided: 1971.txt (southward, eastward from 0E) is only 0.000000 ahead of 1971.txt (northward, eastward from 0E)
     reel-23: undecided: no mask has exactly 1,024 ocean cells
 
-If you know which starting longitudes were in use, add `--start 0 --start 180` to try only those. A start that's nearer to a cell's middle than to any edge means that the scan begins with that cell, in either direction, and any other means the nearest edge. Without `--start`, a file of 1440 by 720 cells takes about 2 seconds on four cores, or 4 with a marker or two.
+A **mask** is a text map of the whole globe, with `#` for land and `.` for ocean. Its first line is the northernmost row, and its left edge is at 0°. A **data file** is a list of little-endian, signed 16-bit numbers, in hundredths of a degree.
 
-Only `--start` and `--missing` may be repeated. Giving another option twice, even with the same value, is refused like a bad value.
+A reading's **score** is the root mean square of the temperature steps between ocean cells that share an edge, in degrees, to six places. Lower is smoother. The mean step between two rows is taken off first, so that the cooling toward the poles doesn't count. Leads tend to be thousandths or hundredths of a degree, so choose a margin by running a few files whose history you know.
 
-The `--out` folder has to be new or empty. It gets:
+The `--out` folder has to be new or empty. It gets these results:
 
-| | |
-|-|-|
-| grids/NAME.csv | Each restored grid, in degrees, laid out like its mask, with NaN on land |
-| undecided.csv | Each file that has nothing in grids/, and why |
-| partial/, doubtful/, rivals.csv | Only with `--salvage`, which is described below |
-| report.csv | Every file, with its best two readings, their scores, and whether the old reader agreed. It's written last, so a run that left none didn't finish |
+- grids/NAME.csv is a restored grid, in degrees, laid out like its mask, with NaN on land.
+- undecided.csv lists each file that got no grid, and says why.
+- report.csv gives every file's best two readings and their scores, and says whether the old reader agreed. It's written last, so a run that left none didn't finish.
 
-The exit code is 0 if every file was restored, and 1 if some are undecided, even if they're salvaged. It's 2 for a wrong option or mask, a file that can't be read or written, or a grid that differs from the old reader's. It's 101 if the old reader crashes, or if every file was restored but standard output can't be written.
+The exit code is 0 if every file was restored, and 1 if some are undecided. It's 2 for a wrong option or mask, a file that can't be read or written, or a grid that differs from the old reader's. It's 101 if the old reader crashes, or if every file was restored but standard output can't be written.
 
-## Inputs
-- **A mask** is a text map of the whole globe, with `#` for land and `.` for ocean. Its first line is the northernmost row, and its left edge is at 0°. Masks of the same width and height, with land in the same cells, are one mask, reported under the name that comes first by bytes.
-- **A data file** is a list of little-endian, signed 16-bit numbers, in hundredths of a degree. One that's too big for every mask is never held in memory, and gets the reason that a small one would. A pipe is read to its end to be counted, but a device such as /dev/zero, which may have none, is listed as too large to read.
-- **A marker** is a value that means "not measured". Name each as it's stored, from -32768 to 32767, as in `--missing -999 --missing -32768`. Without that, nothing is a marker. It counts as a value when masks are fitted, and lands unchanged in its cell, so -999 is written as -9.99.
-- **An end mark** is one extra number after a file's last value. Name it as it's stored, from -32768 to 32767, as in `--end-mark 32767`. Files with and without one can be mixed in a run. It isn't one of the file's values, so it's not counted, scored or written. The same number earlier in a file is a value, and can be a marker.
+## Other options
+Only `--start` and `--missing` may be given more than once.
 
-A file with no end mark could end in that number too, as its last temperature or a marker. So when a file ends in it, the masks decide:
+- **`--start 180`** tries only the starting longitudes that you name. Without it, a file of 1440 by 720 cells takes about 2 seconds on four cores.
+- **`--missing -999`** names a **marker**, which is a stored number that means "not measured". It's left out of the score, but it still lands in its cell, so -999 is written as -9.99.
+- **`--end-mark 32767`** names an **end mark**, which is an extra number that some files have after their last value. It's dropped, unless a mask fits the file with it counted. The file is then undecided, unless the number is also a marker and no mask fits without it.
+- **`--max-score 0.5`** leaves a file undecided if its best score is higher. Choose it from the scores of files that you trust.
+- **`--max-step 4`** leaves a file undecided if two measured neighbors in its best reading differ by more, which can reveal a damaged value. `--max-step 0` shows you a trusted file's steepest step.
+- **`--salvage 90`** keeps what a file's **close readings** agree on, if that's at least this percentage of its measured values. They are the best reading and all that are within the margin of it.
 
-| A mask fits the file | Its last number |
-|-|-|
-| only without that number, or neither way | is an end mark |
-| only with it, and `--missing` names it too | is a marker, as it is without `--end-mark` |
-| only with it, and `--missing` doesn't | could be the end mark of a file that has lost a value, so the file is undecided |
-| both ways | could be either, even if it's a marker, so the file is undecided |
-
-If you know that a file has no end mark, you can run it without `--end-mark`. Masks fit both ways only if their ocean counts differ by one, so if you know that such a file has an end mark, run it again without the larger mask.
-
-**A file that has lost a value can still be misread if its end mark is also a marker.** The masks can also decide wrongly if a file's true mask isn't among yours.
-
-## The score and the margin
-A score is the root mean square of the temperature steps between ocean cells that share an edge, in degrees, to six places. Lower is smoother. The mean step between two rows is taken off their north-south steps first, since the cooling toward the poles would drown the signs of a wrong reading. Every step to or from a marker is left out, of that mean too.
-
-The smoothest reading is a best guess. With coarse or noisy grids, or masks that differ in only a few cells, a wrong one can lead narrowly, and the margin is what keeps it out. Leads tend to be thousandths or hundredths of a degree, so choose a margin by running a few files whose history you know.
-
-**Without `--max-score`, no reading is too rough to be restored.** With `--max-score DEGREES`, a file whose best score is above that is undecided. Choose it from the scores in report.csv of files you trust. A wrong reading can win clearly if:
-- the true mask or start isn't among those you give. Its score can look normal, so a limit may not catch it.
-- the file has a marker for "not measured" that you haven't named, even just once
-- the file is big-endian, or isn't temperatures at all. Its score is then often over 100, which a limit catches.
-
-**A file of nearly all markers gives little to go on.** A reading with no steps left scores 0, and if it wins, the file is undecided. But one with just a few steps can win by chance, and be restored.
-
-## Damaged values
-**One damaged value can decide a file's reading,** since the reading that hides it best can beat the true one. In a noisy file, the score hardly shows it.
-
-`--max-step DEGREES` looks in the best reading for the two measured cells that share an edge, across 0° too, and differ most, with no mean taken off. If they differ by more than that, the file is undecided and isn't salvaged, and its reason gives the pair: `the best reading has 123.42 beside 143.87`. Only `--max-score`'s reason comes before it. To choose a limit, run files you trust with `--max-step 0`, which shows each one's steepest step.
-
-**This limit misses small errors, and cells with no measured neighbor.** A wrong reading can still pass if it puts the bad value in such a cell, or among values like it.
-
-## Salvage
-Masks that differ in a few cells score almost alike, and leave a file undecided, though they agree on most of it. `--salvage PERCENT` keeps that part, for a file that's undecided because of the margin. Its **close readings** are the best and all that score within the margin of it, even above `--max-score`. A cell is **doubtful** unless they all have the same number there, or all have land.
+A salvaged file stays undecided. partial/NAME.csv has its best grid, with each **doubtful** cell left empty, and doubtful/NAME.csv lists what the best reading has in those cells. Its rows count from 1 in the north, and its columns from 1 at 0°. rivals.csv lists the close readings.
 
     $ tmp/main --masks samples/masks --margin 0.005 --salvage 90 --out tmp/salvaged samples/archive/reel-07
     reel-07: undecided: 1971.txt (southward, eastward from 0E) is only 0.004109 ahead of 1985.txt (southward, eastward from 0E); salvaged 1,711 of 1,738 measured values
-    $ head -3 tmp/salvaged/doubtful/reel-07.csv
-    row,column,best
-    4,9,NaN
-    4,29,0.68
 
-**A salvaged cell is only sure if the true reading is among the close ones.** If the true mask or start isn't among those you give, or it scores worse than the best by more than the margin, the close readings can all agree on a wrong value.
+NOTES.md has the finer rules.
 
-The file stays undecided, and gets nothing in grids/. The `--out` folder gets:
+## Limits
+**A grid can be wrong, with no warning, in these cases.**
 
-| | |
-|-|-|
-| partial/NAME.csv | A salvaged file's best grid, with an empty field for each doubtful cell |
-| doubtful/NAME.csv | Each of those cells, and what the best reading has there. Rows count from 1 in the north, and columns from 1 at 0° |
-| rivals.csv | Every close reading, smoothest first, of each file that got one of the endings below |
+- The true mask or start isn't among yours. The wrong reading's score can look normal, and a real last value can be dropped as an end mark.
+- A mask is cut short at a line's end. It's taken as whole.
+- The grid is coarse or noisy, or masks differ in only a few cells. A wrong reading can then lead narrowly, and only the margin keeps it out.
+- The file has a marker that you haven't named, even just once.
+- The file is nearly all markers. One of 97% or more scattered markers can be restored wrongly, even with 1,300 measured values.
+- The file is big-endian, or isn't temperatures at all. Its score is then often over 100, but no reading is too rough unless you give `--max-score`.
+- One value is damaged, and the reading that hides it best beats the true one. `--max-step` misses small errors, and a bad value that lands among values like it or has no measured neighbor.
+- The file has lost one value, and its end mark is also a marker. The mark is then read as a value, and every value after the loss is in the wrong cell.
+- The file is salvaged, but its true reading isn't among the close ones. They can all agree on a wrong value.
 
-The file's reason gains the first of these endings that applies. Markers aren't counted as measured values.
+**A good file can be left undecided in these.**
 
-| Ending | When | old_reader | Exit code |
-|-|-|-|-|
-| not salvaged: too few measured cells touch | A close reading has no steps left | | 1 |
-| not salvaged: the close masks differ in shape | In width or height | | 1 |
-| not salvaged: the close readings agree on 18 of 19 measured values | That share is below PERCENT | | 1 |
-| not salvaged: the old reader differs | It doesn't give the best reading's whole grid | differs | 2 |
-| not salvaged: its grid can't be saved | The partial grid or its list can't be | same | 2 |
-| salvaged 23 of 24 measured values | Otherwise | same | 1 |
+- Two starts that give the same grid still tie if there's ocean between them, as on seas that share no row. Naming one `--start` avoids that.
+- A file with no end mark happens to end in that number. Run it without `--end-mark`.
+- Two masks' ocean counts differ by one, so a file fits both with and without its end mark. Run it without the larger mask.
 
-If all 5,760 readings of a 1440 by 720 file tie, salvage takes about half as long again, and about 15 MB more memory.
+**A run has these limits.**
+
+- It can crash, or run out of memory. Masks that are too big for memory end it with exit code 102 and no report.
+- A pipe that never ends holds up the run. A device such as /dev/zero is listed as too large to read.
+- If a file is undecided, lost standard output isn't reported. The reports are still saved.
+- `--out FOLDER/.` is refused.
 
 ## What's proved
-These hold for any masks, options and file contents, within the limits that are listed below.
+These hold for any masks, options and file contents. They show that the smoothest reading is found, and not that it's the true one.
 
-- Every file in the masks folder is loaded, unless its name starts with a dot. A map is accepted exactly when it's a rectangle of `#` and `.`, and its ocean is where the dots are.
-- Copies of a mask are tried as one, under the first of their names. A mask that differs in any cell, or in its shape, is kept.
-- A run that finishes has gone through all your files. Each is examined from its own bytes, with those masks and your options.
-- No file is examined whole unless it's small enough for your largest mask, with an end mark. A bigger one gets the reason that its bytes would have got, if it doesn't change while it's read.
-- A last number that equals your `--end-mark` is taken just as the table under Inputs says, so a file that masks fit both ways never gets a grid. Unless it's one of your markers, it never lands in a grid or a partial grid. No other number is ever left out of a file's values.
-- A mask is considered only when its ocean cell count equals the file's value count. Unless that table leaves the file undecided, every mask that fits is read in every order that you allow.
-- Each `--start` allows just the cell or the edge that's described above, on a mask of any width.
-- In a restored grid, every stored value is unchanged and in exactly one ocean cell. Every ocean cell has a value, and no land cell does.
-- Scanning that grid in the winning order gives the file's values again, and no other grid on that mask does. The winning score is that grid's.
-- A file is restored only if every other mask, order and grid that could have made it scores worse by more than the margin. Starts with only land between them count as one, and are proved to give the same grid.
-- A grid's score is the same whichever numbers its markers have.
-- No restored grid scores above your `--max-score`, or has no steps left to score.
-- No grid or partial grid comes from a best reading in which two measured neighbors differ by more than your `--max-step`.
-- A file is undecided only for one of these reasons:
-  - It can't be read, is a device that's too big for every mask, or has an odd number of bytes.
-  - No mask fits, or masks fit both with and without what may be its end mark, or only with one that isn't a marker.
-  - Its best score is above your limit, its best two readings are within the margin, or the best has no steps left.
-  - Its best reading has a step above your limit. The pair that's given differs most, and has the lowest value of any that tie.
-  - The old reader differs, or its grid can't be saved.
-- A file is reported as restored only once its grid is saved, and a grid is only ever saved for a file that passed every check.
-- A file that can't be read, or whose grid or partial grid can't be saved, doesn't end the run, unless a failed save leaves a grid that can't be removed.
-- A run that finishes saves the report, and only once it has been given every file's own outcome.
-- A run that finishes exits with 0 exactly when every file was restored, and with 2 exactly when one couldn't be read, its grid couldn't be saved, or the old reader differed.
+- Every file in the masks folder is loaded, unless its name starts with a dot. A map is accepted exactly when it's a rectangle of `#` and `.`. Copies of a mask count as one, under the first of their names.
+- A run that finishes has examined each file that it could read, with your masks and options. No file is examined whole if it's too big for every mask, and it gets the reason that its bytes would have got, if it doesn't change while it's read.
+- An end mark is taken just as described above, and no other number is ever left out. A last number that equals it is in no grid unless it's a marker.
+- A mask is considered only when its ocean cell count equals the file's value count. Every such mask is read in every order that your starts allow, unless the file's end leaves it undecided.
+- A grid has every stored value, unchanged, in exactly one ocean cell, and nothing on land. Scanning it in the reported order gives the file's values again, and the reported score is its own.
+- A file is restored only if every other reading scores worse by more than the margin. Starts with only land between them count as one, and give the same grid.
+- No grid or partial grid comes from a reading that's over `--max-score` or `--max-step`, or that has no steps left to score. A score is the same whichever numbers the markers have.
+- A file is undecided only for a true reason. It can't be read, has an odd size, has a last number in doubt or fits no mask. Or its best reading is over a limit, is too close or has no steps, the old reader differs, or its grid can't be saved.
+- With `--salvage`, a cell is doubtful exactly when a close reading has something else there. A file is salvaged only if the other cells reach your percentage, and its close readings all have steps and one shape.
+- A file is reported as restored or salvaged only once its grid is saved, and no grid is saved for a file that failed a check. A partial grid is saved only after its list.
+- A file that can't be read or saved doesn't end the run, unless it leaves a grid that can't be removed. The report is saved only once it has every file's own outcome.
+- A run that finishes exits with 0 exactly when every file was restored, and with 2 exactly when one couldn't be read or saved, or the old reader differed.
+- Your files are kept. Results are only saved under new names. All that's ever removed is what a failed save left, and the list of a partial grid that couldn't be saved.
 
-With `--salvage`:
+The old reader's agreement is **checked on every run**, and it's proved that the check is made on the very grid that's saved. For a partial grid, that's before its doubtful cells are emptied. Its agreeing doesn't show that the mask and order are the true ones, since it's told them. The C code runs in a sandbox, and nothing is proved about it.
 
-- Only a file whose best two readings are within the margin, and whose best reading is within your limits, gets an ending. Every such file gets one.
-- Whatever a partial grid shows in a cell, a value or land, is there in every grid that could have made the file and scores within the margin.
-- A cell is doubtful only if a close reading has something else there.
-- The grid that's split between the partial grid and its list has each stored value, unchanged, in exactly one ocean cell.
-- A file is salvaged only if every close reading has steps, their masks have one shape, and the measured values outside the doubtful cells reach your percentage.
-- A file is reported as salvaged only once its partial grid is saved. That's only saved after its list, and for no file that failed a check.
+## What's only tested
+- The score's formula, and whether a reading has any steps left, are compared with plain versions in Stet and Python.
+- The names and text of the output files, the messages, the path of each mask and the reading of options are tested. So is that a partial grid and its list, as they're written, have each value once between them.
+- Pairs of runs show that `--salvage` changes no restored grid, and that a marker's number changes no report, unless it's the end mark too. They also show that a file whose end mark is dropped gets what a trimmed copy gets, and that `--end-mark` doesn't affect a file that ends in another number.
+- Simulations show that a kill, a power cut or a failing disk never leaves a wrong grid, a partial grid without its list, or a report without its grids. They also show that a failed save leaves no grid, and that two runs never mix in one folder.
+- Tests show that a run finishes, with 1 if some files are undecided, and that the count is right for a file that agrees on too little. A mask that's nearly all land doesn't slow a run, and nor does a file of 400 GiB, which isn't held in memory.
 
-**The limits of the proofs:**
-- **The smoothest reading may not be the true one.** A grid or a partial grid is only compared with readings from the masks and starts that you gave.
-- **An end mark that's also a marker can still end up in a grid.** If a file with such a mark has lost one value, a mask fits it with the mark counted. It can then be restored with no warning, and with every value after the loss in the wrong cell. In the same way, a real last value can be dropped as an end mark if the file's true mask isn't among yours.
-- **The score's formula is only tested,** and so is whether a reading has any steps left. What's proved is that the right grids are scored, and that their scores are rightly compared.
-- **The text in the output files is only tested.** What's proved is that the right grid and outcome are handed over to be written.
-- **A run can still crash, or run out of memory.** Masks that are too big for memory end it with exit code 102 and no report. That a huge data file takes little memory and time is only tested, and a pipe that never ends holds up the run.
-
-**Checked on every run:** the old reader has to unpack the same grid, with land in the same cells, or the grid is withheld. It's proved that this check is made on the very grid that's saved, with the winning mask and order and the file's values. A partial grid is checked in the same way, before its doubtful cells are emptied. Since the old reader is told the mask and order, its agreeing doesn't show that they're the true ones. The C code runs in a sandbox, and nothing is proved about it.
-
-**Your files are kept.** The compiler checks that files are only ever saved under new names. It's proved that only two things are ever removed: a result whose save has just failed, under a name that was free before it, and a list that was just saved, once its partial grid couldn't be and is known not to be there.
-
-**Only tested:**
-- The score's formula, with and without markers, against a plain version on small random grids, and against another in Python at real size.
-- That without `--end-mark`, a whole file's report is the same whichever number its marker has. With it, the report can differ if the file ends in a marker that has the end mark's number.
-- That a file which doesn't end in the `--end-mark` number gets exactly what it gets without the option, and that one whose end mark is left out gets exactly what a trimmed copy gets.
-- The names and text of the output files, the path that each mask is read from, the messages, and reading the options.
-- That a run finishes when nothing is wrong, and exits with 1 if some files are undecided.
-- That a mask which is nearly all land doesn't slow the search.
-- That a failed save leaves no grid or partial grid.
-- That a partial grid and its list, as they're written, have each value exactly once between them.
-- That a file gets the same grid with `--salvage` as without, and that the count is right for one that agrees on too little.
-- That a kill, a power cut or a failing disk never leaves a wrong grid, a partial grid without its list, or a report without its grids, and that two runs never mix in one folder.
-
-test/archive.py and test/salvage.py, which need Python, run the built program at real size, and check its grids, its scores and its reports. test/huge.py runs it on sparse files of up to 400 GiB, and on pipes.
+`stet prove` checks the proofs, and `stet test --scripts` runs the tests. Those in src/runs/ run the whole program on a simulated machine. Those in test/ need Python, and run the built program at real size.
